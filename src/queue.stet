@@ -1,0 +1,82 @@
+// The five thousand cyclists, and where the four who bet are among them.
+import ./people { Person }
+
+pub const cyclists = 5000
+
+pub type Count = Int where 0 <= it <= cyclists
+
+// A position among all five thousand, including those who have crossed. The first to cross is 1.
+pub type Position = Int where 1 <= it <= cyclists
+
+pub type Queue {
+  pub readonly crossed: Count = 0,
+  pub readonly waiting: Count = cyclists,
+  positions: [Position; 4] = [5000, 4999, 4998, 4997],  // In the order of Person.
+}
+  claim @crossed + @waiting == 5000
+  // Nobody shares a place.
+  claim every a in 0..4 {
+    every b in 0..4 { a == b or @positions[a] != @positions[b] }
+  }
+
+pub fn Queue.new() -> Queue { Queue {} }
+
+pub fn Queue.position(self, person: Person) -> Position { @positions[Int(person)] }
+
+pub fn Queue.is_waiting(self, person: Person) -> Bool { @position(person) > @crossed }
+
+// All four, from the front to the back.
+pub fn Queue.order(self) -> List<Person> { Person.all.sorted_by(person => @position(person)) }
+
+pub fn Queue.still_waiting(self) -> List<Person> { @order().filter(person => @is_waiting(person)) }
+
+pub fn Queue.let_through(edit self, count: Count) {
+  require count <= @waiting
+
+  claim @crossed == old @crossed + count
+  claim @positions == old @positions
+
+  @crossed += count
+  @waiting -= count
+}
+
+// The winner is waved forward by the stake, and then the loser slips back by it. Each stops at the
+// end of the queue.
+pub fn Queue.settle(edit self, winner: Person, loser: Person, stake: Count) {
+  require winner != loser and @is_waiting(winner) and @is_waiting(loser)
+
+  claim @position(winner) <= max((old self).position(winner) - stake, @crossed + 1)
+  claim @position(loser) >= min((old self).position(loser) + stake, 5000)
+
+  // Winning never costs a place, and losing never gains one.
+  claim @position(winner) <= (old self).position(winner)
+  claim @position(loser) >= (old self).position(loser)
+
+  // A bet takes nobody over the line, and brings nobody back.
+  claim @crossed == old @crossed
+  claim every person: Person {
+    if (old self).is_waiting(person) {
+      @is_waiting(person)
+    } else {
+      @position(person) == (old self).position(person)
+    }
+  }
+
+  @move(winner, max(@position(winner) - stake, @crossed + 1))
+  @move(loser, min(@position(loser) + stake, cyclists))
+}
+
+// Everyone who is passed shifts by one, to close the gap.
+fn Queue.move(edit self, person: Person, to: Position) {
+  from = @position(person)
+  [a, b, c, d] = @positions
+  @positions = [shift(a, from, to), shift(b, from, to), shift(c, from, to), shift(d, from, to)]
+}
+
+// Where the cyclist at `position` ends up when the one at `from` moves to `to`.
+fn shift(position: Position, from: Position, to: Position) -> Position {
+  if position == from { return to }
+  if to <= position < from { return position + 1 }
+  if from < position <= to { return position - 1 }
+  position
+}
