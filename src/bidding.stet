@@ -1,0 +1,78 @@
+// One light's bidding, and how the bet is judged. Everything here is said aloud, so any player may
+// be shown it.
+import ./people { Person }
+import ./queue { Count }
+
+pub const least_raise = 10
+
+// "At least this many will make the green."
+pub data Bid { bidder: Person, number: Count }
+
+// "Utter nonsense" doubles the stake.
+pub table Scorn | multiplier: Int {
+  plain         | 1
+  utter         | 2
+}
+
+pub type Move = bid(Int) | call(Scorn)
+
+pub type Refusal = too_low(least: Int) | too_high(most: Count) | nothing_to_call
+
+pub data Bet { bid: Bid, caller: Person, scorn: Scorn }
+
+pub type Players = List<Person> where 2 <= it.size <= 4
+
+pub type Bidding {
+  pub readonly players: Players,  // In the order in which they speak.
+  pub readonly waiting: Count,
+  pub readonly bids: List<Bid> = [],
+}
+  // The number only goes up, and never past the size of the queue, so the bidding has to end.
+  claim every i in 1..@bids.size { @bids[i].number >= @bids[i - 1].number + least_raise }
+  claim every bid in @bids { least_raise <= bid.number <= @waiting }
+
+pub fn Bidding.new(take players: Players, waiting: Count) -> Bidding {
+  Bidding { players, waiting }
+}
+
+pub fn Bidding.turn(self) -> Person { @players[@bids.size % @players.size] }
+
+pub fn Bidding.least_bid(self) -> Int { (@bids.last()?.number else 0) + least_raise }
+
+pub fn Bidding.can_raise(self) -> Bool { @least_bid() <= @waiting }
+
+// Makes a move for the person whose turn it is. A call ends the bidding, and returns the bet.
+pub fn Bidding.play(edit self, move: Move) -> Bet? {
+  claim if fails { identical(self, old self) }
+  claim match move {
+    :bid(number) => succeeds == ((old self).least_bid() <= number <= @waiting)
+    :call(_) => succeeds == (@bids.size > 0)
+  }
+
+  claim if succeeds and result is some(bet) {
+    bet.bid == @bids.last() and bet.caller == @turn() and move == :call(bet.scorn)
+  }
+
+  match move {
+    :bid(number) => {
+      if number > @waiting or not @can_raise() { fail Refusal.too_high(@waiting) }
+      if number < @least_bid() { fail Refusal.too_low(@least_bid()) }
+      @bids.push(Bid { bidder: @turn(), number })
+      none
+    }
+    :call(scorn) => {
+      bid = @bids.last() else fail Refusal.nothing_to_call
+      Bet { bid, caller: @turn(), scorn }
+    }
+  }
+}
+
+pub data Verdict { winner: Person, loser: Person }
+
+pub fn Bet.judge(self, through: Count) -> Verdict {
+  claim result.winner == if through >= @bid.number { @bid.bidder } else { @caller }
+  claim result.loser == if through >= @bid.number { @caller } else { @bid.bidder }
+
+  if through < @bid.number { return Verdict { winner: @caller, loser: @bid.bidder } }
+  Verdict { winner: @bid.bidder, loser: @caller }
+}
