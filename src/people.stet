@@ -6,3 +6,17 @@ pub table Person | title: Str    | subject: Str {
   courier        | "the courier" | "The courier"
   actuary        | "the actuary" | "The actuary"
 }
+
+// The three whom the program plays.
+pub table Regular | person: Person {
+  nurse           | :nurse
+  courier         | :courier
+  actuary         | :actuary
+}
+
+pub table as_regular(person: Person) -> Regular? {
+  :you     => none
+  :nurse   => :nurse
+  :courier => :courier
+  :actuary => :actuary
+}

@@ -1,0 +1,74 @@
+// What the regulars do with their hands. A tell never lies, but it's mixed with idle fidgets.
+import random { Rng }
+import ./mishaps { Effect }
+import ./people { Regular }
+
+pub table Tell              | text: Str {
+  tightens_helmet           | "tightens her helmet"
+  tightens_helmet_twice     | "tightens her helmet twice"
+  takes_pulse               | "takes her own pulse"
+  unwraps_lunch             | "unwraps a long lunch"
+  unwraps_lunch_with_napkin | "unwraps a long lunch on a napkin"
+  zips_bag                  | "zips up his bag"
+  adjusts_left_clip         | "adjusts his left trouser clip"
+  refits_left_clip          | "removes and refits his left trouser clip"
+  adjusts_right_clip        | "adjusts his right trouser clip"
+  refits_right_clip         | "removes and refits his right trouser clip"
+}
+
+type Outlook = dire | poor | fair | splendid
+
+fn outlook(effect: Effect) -> Outlook {
+  if effect <= -60 { return :dire }
+  if effect < 0 { return :poor }
+  if effect < 60 { :fair } else { :splendid }
+}
+
+table tell_for(regular: Regular, outlook: Outlook) -> Tell? {
+  :nurse   | :dire     => :takes_pulse
+  :nurse   | :poor     => none
+  :nurse   | :fair     => :tightens_helmet
+  :nurse   | :splendid => :tightens_helmet_twice
+  :courier | :dire     => :unwraps_lunch_with_napkin
+  :courier | :poor     => :unwraps_lunch
+  :courier | :fair     => none
+  :courier | :splendid => :zips_bag
+  :actuary | :dire     => :refits_left_clip
+  :actuary | :poor     => :adjusts_left_clip
+  :actuary | :fair     => :adjusts_right_clip
+  :actuary | :splendid => :refits_right_clip
+}
+
+// These mean nothing.
+table fidgets(regular: Regular) -> [Str; 4] {
+  :nurse   => ["checks her fob watch", "sanitizes her hands", "rings her bell", "clicks a pen"]
+  :courier => ["drums on his handlebars", "thumps his radio", "shakes a parcel", "cracks his knuckles"]
+  :actuary => ["polishes his spectacles", "squeezes a tire", "angles his mirror", "winds his watch"]
+}
+
+// What everyone can see a regular doing at one light.
+pub data Hands { regular: Regular, tell: Tell?, gestures: [Text; 2] }
+
+// There are always two gestures, in either order, so that a tell doesn't stand out until it's been
+// learned.
+pub fn watch(regular: Regular, effect: Effect, edit rng: Rng) -> Hands {
+  claim result.regular == regular
+  claim if regular is :nurse {
+    (result.tell is some(:tightens_helmet | :tightens_helmet_twice)) == (effect > 0)
+  }
+
+  claim if regular is :courier {
+    (result.tell is some(:unwraps_lunch | :unwraps_lunch_with_napkin)) == (effect < 0)
+  }
+
+  claim if regular is :actuary {
+    (result.tell is some(:adjusts_right_clip | :refits_right_clip)) == (effect > 0)
+  }
+
+  tell = tell_for(regular, outlook(effect))
+  idle = rng.sample(fidgets(regular), 2)
+  var gestures: [Text; 2] = [idle[0], idle[1]]
+  at = rng.below(2)
+  if tell is some(shown) { gestures[at] = shown.text }
+  Hands { regular, tell, gestures }
+}
