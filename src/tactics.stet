@@ -1,0 +1,91 @@
+// How the regulars bid. Each is given only their own news and what has been said aloud.
+import random { Rng }
+import ./bidding { Bidding, Move, least_raise }
+import ./mishaps { Effect }
+import ./people { Person, Regular }
+import ./traffic { usual_flow }
+
+// `trust` is the percentage of other people's hints that a regular believes. `patience` is how far
+// past their own estimate they'll let a bid go, and past `outrage` they call it utter nonsense.
+data Temper { trust: Int, patience: Int, outrage: Int }
+
+table temper(regular: Regular) -> Temper {
+  :nurse   => Temper { trust: 55, patience: 10, outrage: 80 }
+  :courier => Temper { trust: 35, patience: 15, outrage: 60 }
+  :actuary => Temper { trust: 40, patience: 0, outrage: 100 }
+}
+
+// Bids below this are so safe that they say nothing, so raises are measured from here.
+const safe_bid = usual_flow - 150
+
+// An honest raise goes halfway to this much below the bidder's estimate.
+const caution = 40
+
+pub fn choose(regular: Regular, effect: Effect, bidding: Bidding, edit rng: Rng) -> Move {
+  require bidding.waiting > usual_flow
+
+  // A regular only makes moves that the rules allow.
+  claim match result {
+    :bid(number) => bidding.least_bid() <= number <= bidding.waiting
+    :call(_) => bidding.bids.size > 0
+  }
+
+  // With bad news, which is when his lunch is out, the courier's bids are bold.
+  claim if regular is :courier and effect < 0 and result is :bid(number) {
+    number >= min((bidding.bids.last()?.number else 0) + 50, bidding.waiting)
+  }
+
+  expected = estimate(regular, effect, bidding) + rng.between(-15, 15)
+  standing = bidding.bids.last()?.number else 0
+  is_bluffing = regular is :courier and effect < 0
+
+  if not bidding.bids.is_empty() {
+    excess = standing - expected
+
+    // The courier will swallow a good deal to get his first bluff in.
+    nerve = if is_bluffing and not has_bid(bidding, regular.person) { 60 } else { 0 }
+    is_doubtful = excess > temper(regular).patience + nerve
+
+    // Waiting for your first bid gives you a say at every light.
+    if not bidding.can_raise() or (is_doubtful and has_bid(bidding, :you)) {
+      return :call(if excess > temper(regular).outrage { :utter } else { :plain })
+    }
+  }
+
+  from = max(standing, safe_bid)
+  number = if is_bluffing {
+    max(from, safe_bid + 40) + 50 + 10 * rng.below(3)
+  } else {
+    (from + expected - caution) / 2 / 10 * 10
+  }
+
+  :bid(number.clamp(bidding.least_bid(), bidding.waiting))
+}
+
+fn has_bid(bidding: Bidding, person: Person) -> Bool {
+  bidding.bids.any(bid => bid.bidder == person)
+}
+
+fn estimate(regular: Regular, effect: Effect, bidding: Bidding) -> Int {
+  others = bidding.players.filter(person => person != regular.person)
+  usual_flow + effect + others.sum(person => hint(bidding, person)) * temper(regular).trust / 100
+}
+
+// The news that would explain this person's most hopeful bid, if it was honest. Believing this is
+// what lets a regular be bluffed.
+fn hint(bidding: Bidding, person: Person) -> Int {
+  var hints = List<Int>(), from = safe_bid
+  for bid in bidding.bids {
+    if bid.bidder == person {
+      implied = 2 * bid.number - from + caution - usual_flow
+
+      // The least raise may only mean that they didn't dare to call.
+      is_grudging = bid.number < from + 2 * least_raise
+      hints.push(implied.clamp(-100, if is_grudging { -20 } else { 100 }))
+    }
+
+    from = max(bid.number, safe_bid)
+  }
+
+  hints.max() else 0
+}

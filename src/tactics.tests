@@ -1,0 +1,43 @@
+import random
+
+// You open, and the nurse and the courier follow.
+fn after(numbers: [Int], waiting: Int = 5000) -> Bidding {
+  var bidding = Bidding.new([:you, :nurse, :courier], waiting)
+  for number in numbers { _ = bidding.play(:bid(number)) }
+  bidding
+}
+
+fn move_of(regular: Regular, effect: Effect, bidding: Bidding, seed: Int) -> Move {
+  var rng = random.new(seed)
+  choose(regular, effect, bidding, edit rng)
+}
+
+test "the same bid is raised on good news and called on bad" (seed: Int) {
+  expect move_of(:nurse, 100, after([610]), seed) is :bid(_)
+  expect move_of(:nurse, -100, after([610]), seed) is :call(_)
+}
+
+test "an absurd bid is utter nonsense, whatever the news" (effect: Effect, seed: Int) {
+  expect move_of(:nurse, effect, after([2000]), seed) == :call(:utter)
+  expect move_of(:courier, effect, after([500, 2000]), seed) == :call(:utter)
+}
+
+test "the courier bids higher on bad news than on middling news" (seed: Int) {
+  :bid(bluff) = move_of(:courier, -60, after([500, 520]), seed) else panic("he called")
+  :bid(honest) = move_of(:courier, 10, after([500, 520]), seed) else panic("he called")
+  expect bluff >= 570 and bluff > honest
+}
+
+test "a bold bid of yours raises a regular's hopes" {
+  expect estimate(:nurse, 10, after([580])) > estimate(:nurse, 10, after([480])) + 50
+}
+
+test "nobody calls before you've had a turn" (effect: Effect, seed: Int) {
+  var bidding = Bidding.new([:courier, :nurse, :you], 5000)
+  _ = bidding.play(:bid(700))
+  expect move_of(:nurse, effect, bidding, seed) is :bid(_)
+}
+
+test "a regular who can't raise calls" (seed: Int) {
+  expect move_of(:nurse, 120, after([601], waiting: 605), seed) == :call(:plain)
+}
