@@ -1,0 +1,121 @@
+import ./bidding { Scorn }
+
+type Step = raise(u8) | bid(Int) | call(Scorn)
+
+// Plays these steps, and then calls or bids the least until the game ends.
+fn play_out(seed: Int, steps: [Step], check: fn(Game, Game, [Event])) {
+  var game = Game.new(seed), turns = 0
+  while game.phase is not :over {
+    before = game
+    var events = List<Event>()
+    if before.phase is :your_turn(bidding) {
+      expect bidding.turn() == :you
+      move: Move = match steps.get(turns) {
+        some(:raise(extra)) => :bid(bidding.least_bid() + Int(extra))
+        some(:bid(number)) => :bid(number)
+        some(:call(scorn)) => :call(scorn)
+        none => if bidding.bids.is_empty() { :bid(500) } else { :call(:plain) }
+      }
+
+      turns += 1
+      events = game.play(move) catch _ { [] }
+    } else {
+      events = game.next_light()
+    }
+
+    check(before, game, events)
+  }
+
+  expect not game.queue.is_waiting(:you)
+}
+
+test "in any game, the reports add up and bets go to whoever was right" (
+  seed: Int,
+  steps: List<Step>,
+) {
+  var crossed = 0, through = 0, light = 0, across = List<Person>()
+  play_out(seed, steps, (before, after, events) => {
+    for event in events {
+      match event {
+        :red(scene) => light = scene.light
+        :green(report) => {
+          expect report.secrets.map(secret => secret.holder) == before.queue.still_waiting()
+          through = min(600 + report.secrets.sum(secret => secret.mishap.effect), 5000 - crossed)
+          crossed += through
+        }
+        :settled(Settlement { bet, .. }) => {
+          (winner, loser) = if through >= bet.bid.number {
+            (bet.bid.bidder, bet.caller)
+          } else {
+            (bet.caller, bet.bid.bidder)
+          }
+
+          var expected = before.queue
+          expected.settle(winner, loser, light * if bet.scorn is :utter { 40 } else { 20 })
+          expected.let_through(through)
+          expect after.queue == expected
+        }
+        :crossed(person) => across.push(person)
+        :bid(_) | :call(_) => {}
+      }
+    }
+
+    expect (after.queue.crossed, after.queue.waiting) == (crossed, 5000 - crossed)
+    expect across == after.queue.order().filter(person => not after.queue.is_waiting(person))
+  })
+}
+
+test "in any game, you're shown your own secret, and hands that follow the others'" (
+  seed: Int,
+  steps: List<Step>,
+) {
+  var scene: Scene? = none
+  play_out(seed, steps, (_, _, events) => {
+    for event in events {
+      if event is :red(shown) { scene = shown }
+      :green(report) = event else continue
+      seen = scene else panic("red comes before green")
+      expect report.secrets.has(Secret { holder: :you, mishap: seen.spotted })
+      expect seen.hands.size == if seen.stake is none { 0 } else { report.secrets.size - 1 }
+      for hands in seen.hands {
+        secret = report.secrets.first_where(secret => secret.holder == hands.regular.person)
+          else panic("only those who are waiting have hands on show")
+        var rng = random.new(0)
+        expect hands.tell == habits.watch(hands.regular, secret.mishap.effect, edit rng).tell
+      }
+    }
+  })
+}
+
+// What the regulars say before your turn, if these are the secrets in the order of speaking.
+fn opening_bids(seed: Int, spotted: [Mishap; 4]) -> List<Event> {
+  var game = Game.new(seed), events = List<Event>()
+  players = game.queue.order()
+  game.secrets = List.filled_by(4, at => Secret { holder: players[at], mishap: spotted[at] })
+  game.let_regulars_speak(Bidding.new(players, 5000), edit events)
+  events
+}
+
+test "no regular's bid depends on the secret of anyone who has yet to speak" (
+  seed: Int,
+  spotted: [Mishap; 4],
+  other: Mishap,
+) {
+  changed = each(1..4)
+  var swapped = spotted
+  swapped[changed] = other
+  expect opening_bids(seed, spotted)[..changed] == opening_bids(seed, swapped)[..changed]
+}
+
+test "nobody bets if the usual flow would take everybody" {
+  var game = Game.new(1)
+  game.queue.let_through(4400)
+  expect game.next_light() is [:red(Scene { stake: none, .. }), :green(_), ..]
+}
+
+test "you don't bet against yourself once the regulars have gone" {
+  var game = Game.new(1)
+  for regular in [Person.nurse, :courier, :actuary] { game.queue.settle(regular, :you, 2000) }
+  game.queue.let_through(3500)
+  expect game.next_light() is [:red(Scene { stake: none, .. }), :green(_)]
+}
