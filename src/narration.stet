@@ -1,0 +1,164 @@
+// Puts events into words. It's given nothing but events, so it has no secret to let slip.
+import unicode/wrapping
+import ./bidding { Bet, Bid }
+import ./game { Event, Scene, Settlement }
+import ./people { Person }
+import ./queue { Queue }
+import ./traffic { Report, usual_flow }
+
+const width = 78
+
+pub fn describe(event: Event) -> List<Text> {
+  match event {
+    :red(scene) => red_light(scene)
+    :bid(bid) => [bid_line(bid)]
+    :call(bet) => [call_line(bet)]
+    :green(report) => traffic_report(report)
+    :settled(settlement) => outcome(settlement)
+    :crossed(person) => ["{does(person, "cross", "crosses")} the line."]
+  }
+}
+
+pub fn paragraph(text: Str) -> List<Text> { hanging("", text) }
+
+// Wraps the text in a column to the right of the label.
+pub fn hanging(label: Str, text: Str) -> List<Text> {
+  rows = wrapping.at_spaces(text, F64(width - label.size), word => F64(word.char_count()))
+  indent = " ".repeat(label.size)
+  List.filled_by(rows.size, at => if at == 0 { label + rows[at] } else { indent + rows[at] })
+}
+
+pub fn signed(number: Int) -> Text {
+  if number > 0 { "+{number}" } else { "{number}" }
+}
+
+fn does(person: Person, with_you: Str, with_others: Str) -> Text {
+  "{person.subject} {if person is :you { with_you } else { with_others }}"
+}
+
+fn red_light(scene: Scene) -> List<Text> {
+  var lines: List<Text> = ["", "--- RED LIGHT {scene.light} ".pad_end(width, '-'), ""]
+  lines += paragraph(
+    "The usual flow is {usual_flow}. You alone have spotted {scene.spotted.sighting} "
+      + "({signed(scene.spotted.effect)})."
+  )
+  lines.push("")
+
+  stake = scene.stake else return lines + paragraph(why_no_bet(scene.queue))
+  for hands in scene.hands {
+    lines += paragraph("{hands.regular.person.subject} {hands.gestures.join(", then ")}.")
+  }
+
+  order = scene.queue.still_waiting().map(person => person.title).join(", ")
+  lines + ["", "The stake is {stake} places. Bidding order: {order}."]
+}
+
+fn why_no_bet(queue: Queue) -> Text {
+  if queue.still_waiting() == [:you] {
+    return "There is nobody left to bet with. You think of a number anyway."
+  }
+
+  "With only {queue.waiting} left, nobody will take a bet. The talking stops, and everyone finds "
+    + "their pedals."
+}
+
+// The wording goes by the number alone, so it gives nothing away.
+fn bid_line(bid: Bid) -> Text {
+  number = bid.number.with_commas()
+  wordings: [Text; 3] = match bid.bidder {
+    :you => return "  You: \"{number}.\""
+    :nurse => ["{number}, my love.", "{number}. This won't hurt.", "Let's try {number}, shall we?"]
+    :courier => ["{number}. Easy.", "{number}, mate.", "{number}. Sign here."]
+    :actuary => ["{number}, on balance.", "I make it {number}.", "{number}, all else being equal."]
+  }
+
+  "  {bid.bidder.subject}: \"{wordings[bid.number / 10 % 3]}\""
+}
+
+fn call_line(bet: Bet) -> Text {
+  nonsense = if bet.scorn is :utter { "Utter nonsense" } else { "Nonsense" }
+  remark = match bet.caller {
+    :you => ""
+    :nurse => " Have you had a knock on the head?"
+    :courier => " Return to sender."
+    :actuary => " I say so professionally."
+  }
+
+  doubled = if bet.scorn is :utter { " (Stake doubled.)" } else { "" }
+  "  {bet.caller.subject}: \"{nonsense}.{remark}\"{doubled}"
+}
+
+fn traffic_report(report: Report) -> List<Text> {
+  var lines: List<Text> = ["", "The light turns green. TRAFFIC REPORT:"]
+  lines += report_row("{usual_flow}", "", "The usual flow.")
+  for secret in report.secrets {
+    lines += report_row(signed(secret.mishap.effect), secret.holder.name, secret.mishap.finding)
+  }
+
+  if report.spare_room > 0 {
+    lines += report_row(signed(-report.spare_room), "", "The supply of cyclists ran out.")
+  }
+
+  lines + report_row("= {report.through}", "", "Made the green.") + [""]
+}
+
+fn report_row(figure: Str, witness: Str, text: Str) -> List<Text> {
+  hanging("{figure.pad_start(7)}  {witness.pad_end(7)}  ", text)
+}
+
+fn places(count: Int) -> Text { count.with_noun("place", "places") }
+
+fn outcome(settlement: Settlement) -> List<Text> {
+  Settlement { bet, verdict, through, gained, lost } = settlement
+  margin = through - bet.bid.number
+  ruling = if margin == 0 {
+    "was exactly right, which is considered showing off"
+  } else if margin > 0 {
+    "was good, with {margin} to spare"
+  } else {
+    "was nonsense, by {-margin}"
+  }
+
+  reward = if gained == 0 {
+    "{does(verdict.winner, "win", "wins")}, but can get no nearer the line."
+  } else {
+    "{does(verdict.winner, "are", "is")} waved forward {places(gained)}."
+  }
+
+  penalty = if lost == 0 {
+    "{verdict.loser.subject} would slip back, but there is no more back."
+  } else {
+    "{does(verdict.loser, "slip", "slips")} back {places(lost)}."
+  }
+
+  ["The bid of {bet.bid.number.with_commas()} {ruling}.", reward, penalty]
+}
+
+pub fn standings(queue: Queue) -> List<Text> {
+  var lines: List<Text> = [
+    "{queue.crossed.with_commas()} have crossed and {queue.waiting.with_commas()} are waiting.",
+  ]
+  for person in queue.order() {
+    place = if queue.is_waiting(person) {
+      "{ordinal(queue.position(person) - queue.crossed)} in the queue"
+    } else {
+      "crossed {ordinal(queue.position(person))}"
+    }
+
+    lines.push("  {person.subject.pad_end(13)}{place}")
+  }
+
+  lines
+}
+
+fn ordinal(number: Int) -> Text {
+  suffix = match (number / 10 % 10, number % 10) {
+    (1, _) => "th"
+    (_, 1) => "st"
+    (_, 2) => "nd"
+    (_, 3) => "rd"
+    else => "th"
+  }
+
+  "{number.with_commas()}{suffix}"
+}

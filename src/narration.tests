@@ -1,0 +1,65 @@
+import ./queue { Count }
+import ./traffic { Secret, Secrets }
+
+test ordinal {
+  1    => "1st"
+  12   => "12th"
+  23   => "23rd"
+  111  => "111th"
+  4992 => "4,992nd"
+  5000 => "5,000th"
+}
+
+test "a traffic report names each cause and who had spotted it" {
+  secrets: Secrets = [
+    Secret { holder: :nurse, mishap: :tramline },
+    Secret { holder: :you, mishap: :wasp },
+  ]
+  expect describe(:green(Report.new(secrets, 590))).join("\n").trim() == """
+    The light turns green. TRAFFIC REPORT:
+        600           The usual flow.
+        -62  nurse    Several riders entered the tram rails and are expected at
+                      the depot.
+        +66  you      A wasp attended.
+        -14           The supply of cyclists ran out.
+      = 590           Made the green.
+    """
+}
+
+test "the printed figures add up to the printed total" (secrets: Secrets, waiting: Count) {
+  report = Report.new(secrets, waiting)
+  lines = describe(:green(report))
+  expect lines.filter_map(line => line.first_bytes(7).trim().to_int()).sum() == report.through
+  expect lines.any(line => line.trim().starts_with("= {report.through} "))
+}
+
+fn outcome_of(through: Int, gained: Int, lost: Int) -> List<Text> {
+  bet = Bet { bid: Bid { bidder: :you, number: 600 }, caller: :nurse, scorn: :plain }
+  outcome(Settlement { bet, verdict: bet.judge(through), through, gained, lost })
+}
+
+test "a bet's outcome says who moved, and how far" {
+  expect outcome_of(612, 20, 1) == [
+    "The bid of 600 was good, with 12 to spare.",
+    "You are waved forward 20 places.",
+    "The nurse slips back 1 place.",
+  ]
+  expect outcome_of(599, 0, 0) == [
+    "The bid of 600 was nonsense, by 1.",
+    "The nurse wins, but can get no nearer the line.",
+    "You would slip back, but there is no more back.",
+  ]
+  expect outcome_of(600, 20, 20)[0].contains("exactly right")
+}
+
+test "the standings count from the line for those who are waiting" {
+  var queue = Queue.new()
+  queue.let_through(4997)
+  expect standings(queue) == [
+    "4,997 have crossed and 3 are waiting.",
+    "  The actuary  crossed 4,997th",
+    "  The courier  1st in the queue",
+    "  The nurse    2nd in the queue",
+    "  You          3rd in the queue",
+  ]
+}
