@@ -1,7 +1,35 @@
-import ./queue { Queue }
+// Connects a session to standard input and output.
+import cli
+import io
+import ./session { Session }
 
-fn main() {
-  Console.print(
-    "You are last of {Queue.new().waiting.with_commas()} cyclists, and the light is red."
-  )
+// Bluff with fellow cyclists over how many will make the next green light.
+data Options {
+  seed: Int?,  // replay a game; each one ends by printing its seed
+}
+
+Options is cli.Cli { seed as "--seed N" }
+
+fn print(lines: [Text]) {
+  for line in lines { Console.print(line) }
+}
+
+fn play(seed: Int) {
+  var session = Session.new(seed), input = io.stdin()
+  print(session.opening())
+  while not session.is_over() {
+    print(match input.read_line() {
+      some(line) => session.respond(line.utf8_lossy())
+      none => session.quit()
+    })
+  }
+
+  Console.print("(To replay this game, use --seed {seed}.)")
+}
+
+fn main() -> u8 {
+  options = cli.read<Options>("green") catch e { return cli.report(e) }
+  play(options.seed else Random.below(1_000_000)) catch e { return io.report(1, "green: {e}") }
+
+  0
 }

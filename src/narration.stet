@@ -49,7 +49,7 @@ fn red_light(scene: Scene) -> List<Text> {
     lines += paragraph("{hands.regular.person.subject} {hands.gestures.join(", then ")}.")
   }
 
-  order = scene.queue.still_waiting().map(person => person.title).join(", ")
+  order = scene.queue.still_waiting().map(person => person.name).join(", ")
   lines + ["", "The stake is {stake} places. Bidding order: {order}."]
 }
 
@@ -79,7 +79,7 @@ fn call_line(bet: Bet) -> Text {
   nonsense = if bet.scorn is :utter { "Utter nonsense" } else { "Nonsense" }
   remark = match bet.caller {
     :you => ""
-    :nurse => " Have you had a knock on the head?"
+    :nurse => " Have you hit your head?"
     :courier => " Return to sender."
     :actuary => " I say so professionally."
   }
@@ -161,4 +161,19 @@ fn ordinal(number: Int) -> Text {
   }
 
   "{number.with_commas()}{suffix}"
+}
+
+// Those who cross on the same green do so in the order of the queue.
+pub fn ending(queue: Queue) -> List<Text> {
+  order = queue.order()
+  ahead = order.count(person => queue.position(person) < queue.position(:you))
+  paragraph(match ahead {
+    0 => "YOU WIN. You cross before all three regulars, and decline to look back. Forty yards on "
+      + "there is another light. It is red, and for one moment it is all yours."
+    1 => "SECOND OF FOUR. Only {order[0].title} crossed before you, and is being gracious about "
+      + "it, at length."
+    2 => "THIRD OF FOUR. You have beaten {order[3].title}, who says that it was never a race."
+    else => "LAST OF FOUR. The regulars agree that you were a pleasure to play with, and ask "
+      + "whether you come this way every day."
+  })
 }

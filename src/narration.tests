@@ -63,3 +63,14 @@ test "the standings count from the line for those who are waiting" {
     "  You          3rd in the queue",
   ]
 }
+
+test "the ending goes by how many regulars crossed before you" {
+  var queue = Queue.new()
+  expect ending(queue)[0].starts_with("LAST OF FOUR.")
+  queue.settle(:you, :nurse, 1)
+  expect ending(queue)[0].starts_with("THIRD OF FOUR. You have beaten the nurse,")
+  queue.settle(:you, :nurse, 1)
+  expect ending(queue)[0].starts_with("SECOND OF FOUR. Only the actuary ")
+  queue.settle(:you, :nurse, 1)
+  expect ending(queue)[0].starts_with("YOU WIN.")
+}

@@ -1,0 +1,43 @@
+// What you can type.
+import ./bidding { Scorn, least_raise }
+
+pub type Command = bid(Int) | raise(Int) | call(Scorn) | show_queue | help | quit | unknown
+
+pub fn parse(line: Str) -> Command {
+  words = line.lower_ascii().replace("!", " ").trim().trim_suffix(".").words().list()
+  match words {
+    ["n" | "nonsense" | "call"] => :call(:plain)
+    ["u" | "utter"] | ["utter", "nonsense"] => :call(:utter)
+    ["r" | "raise"] => :raise(least_raise)
+    ["queue"] => :show_queue
+    ["help" | "?"] => :help
+    ["quit" | "exit"] => :quit
+    ["bid", word] | [word] => {
+      number = parse_number(word.trim_prefix("+")) else return :unknown
+      if word.starts_with("+") { :raise(number) } else { :bid(number) }
+    }
+    else => :unknown
+  }
+}
+
+// Commas are allowed only where the game itself would print them.
+fn parse_number(word: Str) -> Int? {
+  number = try Int.of(try word.replace(",", "").parse_digits(10))
+  if word.has(',') and word != number.with_commas() { none } else { number }
+}
+
+test parse {
+  "620"                  => :bid(620)
+  " Bid  1,200. "        => :bid(1200)
+  "+30"                  => :raise(30)
+  "r"                    => :raise(10)
+  "Nonsense!"            => :call(:plain)
+  "utter nonsense"       => :call(:utter)
+  ""                     => :unknown
+  "-5"                   => :unknown
+  "++5"                  => :unknown
+  "61,5"                 => :unknown
+  "6.5"                  => :unknown
+  "not nonsense"         => :unknown
+  "99999999999999999999" => :unknown
+}

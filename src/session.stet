@@ -1,0 +1,107 @@
+// The conversation with the player: a line comes in, and lines go out.
+import ./bidding { Bidding, Move, Refusal, least_raise }
+import ./commands { Command }
+import ./game { Event, Game, stake_step }
+import ./narration { hanging, paragraph }
+
+pub type Session { game: Game, has_quit: Bool = false }
+
+pub fn Session.new(seed: Int) -> Session { Session { game: Game.new(seed) } }
+
+pub fn Session.is_over(self) -> Bool { @has_quit or @game.phase is :over }
+
+pub fn Session.opening(self) -> List<Text> {
+  introduction = paragraph(
+    "You are last of five thousand cyclists, and the light is red. Just ahead are three regulars: "
+      + "a nurse, a courier and an actuary. They have a way of passing the time, and you would "
+      + "like to cross before they do."
+  )
+  ["HOW MANY MAKE THE GREEN", ""] + introduction + [""] + help() + @prompt()
+}
+
+pub fn Session.respond(edit self, line: Str) -> List<Text> {
+  require not @is_over()
+
+  reply = match commands.parse(line) {
+    :quit => @quit()
+    :help => help()
+    :show_queue => narration.standings(@game.queue)
+    command => @advance(command)
+  }
+
+  reply + @prompt()
+}
+
+pub fn Session.quit(edit self) -> List<Text> {
+  @has_quit = true
+  ["You get off and walk. It is much quicker."]
+}
+
+fn Session.advance(edit self, command: Command) -> List<Text> {
+  :your_turn(bidding) = @game.phase else return @tell(@game.next_light())
+  move: Move = match command {
+    :bid(number) => :bid(number)
+    :raise(step) => :bid(step.checked_add(bidding.bids.last()?.number else 0)
+      else return [explain(:too_high(bidding.waiting))])
+    :call(scorn) => :call(scorn)
+    else => return ["Nobody caught that over the traffic. Type \"help\" for what you can say."]
+  }
+
+  events = @game.play(move) catch refusal { return [explain(refusal)] }
+  @tell(events)
+}
+
+fn Session.tell(self, events: [Event]) -> List<Text> {
+  lines = events.flat_map(event => narration.describe(event))
+  if @game.phase is :your_turn(_) { return lines }
+  lines + [""] + narration.standings(@game.queue)
+}
+
+fn explain(refusal: Refusal) -> Text {
+  match refusal {
+    :too_low(least) => "You have to say at least {least.with_commas()}."
+    :too_high(most) => "There are only {most.with_commas()} cyclists left. People have counted."
+    :nothing_to_call => "Nobody has said anything yet, so it can't be nonsense."
+  }
+}
+
+fn Session.prompt(self) -> List<Text> {
+  if @has_quit { return [] }
+  match @game.phase {
+    :between_lights => ["", "> Press Enter to wait at the red light."]
+    :your_turn(bidding) => [your_options(bidding)]
+    :over => [""] + narration.ending(@game.queue)
+  }
+}
+
+fn your_options(bidding: Bidding) -> Text {
+  if bidding.bids.is_empty() { return "> You open. At least how many will make the green?" }
+  if not bidding.can_raise() {
+    return "> There's no room to raise. Say \"nonsense\" or \"utter nonsense\"."
+  }
+
+  "> Say {bidding.least_bid().with_commas()} or more, \"nonsense\" or \"utter nonsense\"."
+}
+
+fn help() -> List<Text> {
+  var lines = paragraph(
+    "Everyone knows how many usually get through a green, but each of you has spotted one thing "
+      + "ahead that changes it. Take turns raising the number until somebody calls it nonsense. "
+      + "If at least that many get through, the bidder wins. If not, the caller does. The winner "
+      + "is waved forward and the loser slips back, by {stake_step} more places at each light. "
+      + "Mouths may lie. Watch their hands."
+  )
+  lines.push("")
+  for (words, meaning) in [
+    ("620", "bid that at least 620 will make it"),
+    ("+30, raise (r)", "raise by 30, or by the least allowed, which is {least_raise}"),
+    ("nonsense (n)", "call the last bid"),
+    ("utter nonsense (u)", "call it, and double the stake"),
+    ("queue", "see where everyone stands"),
+    ("help, quit", "read this again, or get off and walk"),
+  ] {
+    lines += hanging("  {words.pad_end(21)}", meaning)
+  }
+
+  lines
+}
