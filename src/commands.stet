@@ -1,7 +1,15 @@
 // What you can type.
 import ./bidding { Scorn, least_raise }
 
-pub type Command = bid(Int) | raise(Int) | call(Scorn) | show_queue | help | quit | unknown
+pub type Command =
+  | bid(Int)
+  | raise(Int)
+  | call(Scorn)
+  | show_queue
+  | show_notes
+  | help
+  | quit
+  | unknown
 
 pub fn parse(line: Str) -> Command {
   words = line.lower_ascii().replace("!", " ").trim().trim_suffix(".").words().list()
@@ -10,6 +18,7 @@ pub fn parse(line: Str) -> Command {
     ["u" | "utter"] | ["utter", "nonsense"] => :call(:utter)
     ["r" | "raise"] => :raise(least_raise)
     ["queue"] => :show_queue
+    ["notes"] => :show_notes
     ["help" | "?"] => :help
     ["quit" | "exit"] => :quit
     ["bid", word] | [word] => {

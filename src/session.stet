@@ -3,8 +3,9 @@ import ./bidding { Bidding, Move, Refusal, least_raise }
 import ./commands { Command }
 import ./game { Event, Game, stake_step }
 import ./narration { hanging, paragraph }
+import ./notebook { Notebook }
 
-pub type Session { game: Game, has_quit: Bool = false }
+pub type Session { game: Game, notebook: Notebook = Notebook.new(), has_quit: Bool = false }
 
 pub fn Session.new(seed: Int) -> Session { Session { game: Game.new(seed) } }
 
@@ -26,6 +27,7 @@ pub fn Session.respond(edit self, line: Str) -> List<Text> {
     :quit => @quit()
     :help => help()
     :show_queue => narration.standings(@game.queue)
+    :show_notes => @notebook.page()
     command => @advance(command)
   }
 
@@ -51,7 +53,8 @@ fn Session.advance(edit self, command: Command) -> List<Text> {
   @tell(events)
 }
 
-fn Session.tell(self, events: [Event]) -> List<Text> {
+fn Session.tell(edit self, events: [Event]) -> List<Text> {
+  for event in events { @notebook.observe(event) }
   lines = events.flat_map(event => narration.describe(event))
   if @game.phase is :your_turn(_) { return lines }
   lines + [""] + narration.standings(@game.queue)
@@ -97,6 +100,7 @@ fn help() -> List<Text> {
     ("+30, raise (r)", "raise by 30, or by the least allowed, which is {least_raise}"),
     ("nonsense (n)", "call the last bid"),
     ("utter nonsense (u)", "call it, and double the stake"),
+    ("notes", "compare what their hands did with what they knew"),
     ("queue", "see where everyone stands"),
     ("help, quit", "read this again, or get off and walk"),
   ] {
