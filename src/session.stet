@@ -4,10 +4,18 @@ import ./commands { Command }
 import ./game { Event, Game, stake_step }
 import ./narration { hanging, paragraph }
 import ./notebook { Notebook }
+import ./small_talk { SmallTalk }
 
-pub type Session { game: Game, notebook: Notebook = Notebook.new(), has_quit: Bool = false }
+pub type Session {
+  game: Game,
+  small_talk: SmallTalk,
+  notebook: Notebook = Notebook.new(),
+  has_quit: Bool = false,
+}
 
-pub fn Session.new(seed: Int) -> Session { Session { game: Game.new(seed) } }
+pub fn Session.new(seed: Int) -> Session {
+  Session { game: Game.new(seed), small_talk: SmallTalk.new(seed) }
+}
 
 pub fn Session.is_over(self) -> Bool { @has_quit or @game.phase is :over }
 
@@ -57,7 +65,8 @@ fn Session.tell(edit self, events: [Event]) -> List<Text> {
   for event in events { @notebook.observe(event) }
   lines = events.flat_map(event => narration.describe(event))
   if @game.phase is :your_turn(_) { return lines }
-  lines + [""] + narration.standings(@game.queue)
+  chat = if @game.phase is :over { [] } else { @small_talk.next(@game.queue.still_waiting()) }
+  lines + [""] + narration.standings(@game.queue) + chat
 }
 
 fn explain(refusal: Refusal) -> Text {
