@@ -49,6 +49,11 @@ pub fn Bidding.play(edit self, move: Move) -> Bet? {
     :call(_) => succeeds == (@bids.size > 0)
   }
 
+  claim if succeeds { (result is none) == (move is :bid(_)) }
+  claim if succeeds and move is :bid(number) {
+    @bids == old @bids + [Bid { bidder: (old self).turn(), number }]
+  }
+
   claim if succeeds and result is some(bet) {
     bet.bid == @bids.last() and bet.caller == @turn() and move == :call(bet.scorn)
   }
