@@ -16,4 +16,20 @@
 4. Winning never costs me a place, and losing never gains me one.
 5. Nobody sees another's secret before the light changes. The regulars don't peek, and nor can I.
 6. A regular's habits follow what they really know, in the same way at every light of every game.
-7. Every game ends, and a typing mistake never costs me my turn.
+7. Every game ends, and a line that is refused or not understood never costs me my turn.
+
+## Other rules that a player would notice
+- Bidding goes in queue order, front first. The opening bid is at least 10, and no bid may be more
+  than the number waiting. Whoever has no room to raise must call.
+- The regulars don't call until you've bid at that light, unless there's no room to raise.
+- The regulars are swayed by bids, including your bluffs. They don't read each other's hands.
+- Only the bidder and the caller win or lose. Anyone they pass shifts by one place.
+- A bet is settled as the queue rolls forward, before that green's cyclists cross, so the last bet
+  counts. The winner moves first, and is waved no further than the front of the queue.
+- There's no bet when 600 or fewer are waiting, or when all the regulars have crossed.
+- A regular who has crossed takes no more part, and spots nothing. The game ends when you cross, and
+  those who cross on the same green are ranked by their order in the queue.
+- No mishap comes up twice until all forty have, and no small talk is repeated.
+- News that's worth 60 cyclists or more, either way, has a different habit from smaller news.
+- Between lights, any line but `notes`, `queue`, `help` or `quit` goes on to the next light. The end
+  of the input is the same as `quit`.
