@@ -45,7 +45,7 @@ pub fn Bidding.can_raise(self) -> Bool { @least_bid() <= @waiting }
 pub fn Bidding.play(edit self, move: Move) -> Bet? {
   claim if fails { identical(self, old self) }
   claim match move {
-    :bid(number) => succeeds == ((old self).least_bid() <= number <= @waiting)
+    :bid(number) => succeeds == (((old @bids).last()?.number else 0) + 10 <= number <= @waiting)
     :call(_) => succeeds == (@bids.size > 0)
   }
 
