@@ -1,0 +1,345 @@
+// A referee follows whole games on the screen, and checks what's printed against the rules in
+// SPEC.md, NOTES.md and README.md. It knows only what was typed and printed. It keeps a queue of
+// its own, and calls none of the game's rules or wording, so a slip there can't change it too.
+import random { Rng }
+import ./mishaps { Mishap }
+import ./screen { Screen }
+
+table Player | subject: Str {
+  you        | "You"
+  nurse      | "The nurse"
+  courier    | "The courier"
+  actuary    | "The actuary"
+}
+
+fn Player.does(self, with_you: Str, with_others: Str) -> Text {
+  "{@subject} {if self is :you { with_you } else { with_others }}"
+}
+
+data Bid { bidder: Player, number: Int }
+data Call { caller: Player, is_utter: Bool }
+
+// What you do at a turn. A negative step makes a bid that's too low, or one that's too high.
+type Action =
+  | raise_least
+  | raise_beyond_least(i8)
+  | bid_short_of_limit(i8)
+  | bid(u16)
+  | call(is_utter: Bool)
+  | mumble
+  | ask_queue
+
+// Some things are rare, so the referee records them for a test to check that they came up.
+type Rarity =
+  | long_bidding
+  | no_room_to_raise
+  | call_before_any_bid
+  | exact_bid
+  | regular_gone
+  | queue_ran_out
+
+type Referee {
+  screen: Screen,
+  actions: Deque<Action>,
+  row: List<Player?>,  // All five thousand, with none for a stranger.
+  crossed: Int = 0,
+  light: Int = 0,
+  bids: List<Bid> = [],
+  drawn: Set<Mishap> = Set(),
+  rarities: Set<Rarity> = Set(),
+}
+
+// You take these actions in turn, and after that you open with the least bid or call.
+fn follow_game(seed: Int, actions: [Action]) -> Set<Rarity> {
+  var row = List<Player?>(), planned = Deque<Action>()
+  row.grow_by(4996, none)
+  for player in [Player.actuary, :courier, :nurse, :you] { row.push(player) }
+  for action in actions { planned.push_back(action) }
+
+  var referee = Referee { screen: Screen.new(seed), actions: planned, row }
+  while referee.players().has(:you) { referee.follow_light() }
+  referee.read_ending()
+  referee.rarities
+}
+
+fn Referee.waiting(self) -> Int { 5000 - @crossed }
+
+fn Referee.position(self, player: Player) -> Int { 1 + (@row.find(player) else panic("lost")) }
+
+fn Referee.order(self) -> List<Player> { @row.filter_map(cyclist => cyclist) }
+
+fn Referee.players(self) -> List<Player> { @row[@crossed..].filter_map(cyclist => cyclist) }
+
+fn Referee.least_bid(self) -> Int { (@bids.last()?.number else 0) + 10 }
+
+fn Referee.follow_light(edit self) {
+  expect not @screen.has_ended()
+  @screen.read("> Press Enter to wait at the red light.")
+  @screen.type_line("")
+  @light += 1
+  @bids.clear()
+  players = @players()
+  if players.size < 4 { @rarities.add(:regular_gone) }
+
+  @screen.read("--- RED LIGHT {@light} -")
+  _ = @screen.read_word()
+  @screen.read("The usual flow is 600. You alone have spotted")
+  spotted = @screen.read_until(".")
+  call = if @read_offer(players) { some(@follow_bidding(players)) } else { none }
+
+  (secrets, through) = @read_report(players)
+  yours = secrets[:you]
+  expect spotted == "{yours.sighting} ({with_sign(yours.effect)})"
+
+  if call is some(made) { @read_outcome(made, through) }
+  @read_crossings(through)
+  @read_standings()
+  @skip_small_talk()
+}
+
+// Returns whether there's a bet at this light.
+fn Referee.read_offer(edit self, players: [Player]) -> Bool {
+  if players.size == 1 {
+    @screen.read("There is nobody left to bet with. You think of a number anyway.")
+    return false
+  }
+
+  if @waiting() <= 600 {
+    @screen.read("With only {@waiting()} left, nobody will take a bet.")
+    @screen.read("The talking stops, and everyone finds their pedals.")
+    return false
+  }
+
+  for regular in players.filter(player => player is not :you) {
+    @screen.read(regular.subject)
+    _ = @screen.read_until(".")
+  }
+
+  @screen.read("The stake is {20 * @light} places.")
+  @screen.read("Bidding order: {players.map(player => player.name).join(", ")}.")
+  true
+}
+
+fn Referee.follow_bidding(edit self, players: [Player]) -> Call {
+  loop {
+    if @bids.size >= 12 { @rarities.add(:long_bidding) }
+    player = players[@bids.size % players.size]
+    call = if player is :you { @take_turn() } else { @hear(player) }
+    if call is some(made) { return made }
+  }
+}
+
+fn Referee.hear(edit self, regular: Player) -> Call? {
+  @screen.read("{regular.subject}: \"")
+  speech = @screen.read_until("\"")
+  is_utter = speech.starts_with("Utter nonsense.")
+  if is_utter or speech.starts_with("Nonsense.") {
+    expect @bids.any(bid => bid.bidder is :you) or @least_bid() > @waiting()
+    if is_utter { @screen.read("(Stake doubled.)") }
+    return Call { caller: regular, is_utter }
+  }
+
+  number = speech.bytes.filter(byte => byte.is_digit()).to_int() else panic("no bid in: {speech}")
+  expect @least_bid() <= number <= @waiting()
+  @bids.push(Bid { bidder: regular, number })
+  none
+}
+
+// Unless you make a legal move, it's still your turn afterward.
+fn Referee.take_turn(edit self) -> Call? {
+  least = @least_bid()
+  if @bids.is_empty() {
+    @screen.read("> You open. At least how many will make the green?")
+  } else if least > @waiting() {
+    @rarities.add(:no_room_to_raise)
+    @screen.read(`> There's no room to raise. Say "nonsense" or "utter nonsense".`)
+  } else {
+    @screen.read("> Say {least.with_commas()} or more, \"nonsense\" or \"utter nonsense\".")
+  }
+
+  last_resort: Action = if @bids.is_empty() { :raise_least } else { :call(false) }
+  match @actions.pop_front() else last_resort {
+    :raise_least => @bid("raise", least)
+    :raise_beyond_least(step) => @bid("+{max(10 + Int(step), 0)}", least + max(Int(step), -10))
+    :bid_short_of_limit(step) => @bid((@waiting() - step).with_commas(), @waiting() - step)
+    :bid(number) => @bid("{number}", number)
+    :call(is_utter) => return @call(is_utter)
+    :mumble => {
+      @screen.type_line("")
+      @screen.read(`Nobody caught that over the traffic. Type "help" for what you can say.`)
+    }
+    :ask_queue => {
+      @screen.type_line("queue")
+      @read_standings()
+    }
+  }
+
+  none
+}
+
+fn Referee.bid(edit self, line: Str, number: Int) {
+  @screen.type_line(line)
+  if max(number, @least_bid()) > @waiting() {
+    @screen.read("There are only {@waiting().with_commas()} cyclists left. People have counted.")
+  } else if number < @least_bid() {
+    @screen.read("You have to say at least {@least_bid().with_commas()}.")
+  } else {
+    @screen.read("You: \"{number.with_commas()}.\"")
+    @bids.push(Bid { bidder: :you, number })
+  }
+}
+
+fn Referee.call(edit self, is_utter: Bool) -> Call? {
+  @screen.type_line(if is_utter { "utter nonsense" } else { "nonsense" })
+  if @bids.is_empty() {
+    @rarities.add(:call_before_any_bid)
+    @screen.read("Nobody has said anything yet, so it can't be nonsense.")
+    return none
+  }
+
+  @screen.read(
+    if is_utter { `You: "Utter nonsense." (Stake doubled.)` } else { `You: "Nonsense."` }
+  )
+  Call { caller: :you, is_utter }
+}
+
+// Returns what each player had spotted, and how many get through.
+fn Referee.read_report(edit self, players: [Player]) -> (Map<Player, Mishap>, Int) {
+  @screen.read("The light turns green. TRAFFIC REPORT: 600 The usual flow.")
+  var secrets = Map<Player, Mishap>(), room = 600
+  for player in players {
+    figure = @screen.read_word()
+    mishap = Mishap.all.first_where(mishap => with_sign(mishap.effect) == figure)
+      else panic("no mishap is worth {figure}")
+    @screen.read("{player.name} {mishap.finding}")
+    if @drawn.size == 40 { @drawn = Set() }
+    expect not @drawn.has(mishap)
+    @drawn.add(mishap)
+    secrets[player] = mishap
+    room += mishap.effect
+  }
+
+  through = min(room, @waiting())
+  if through < room {
+    @rarities.add(:queue_ran_out)
+    @screen.read("{through - room} The supply of cyclists ran out.")
+  }
+
+  @screen.read("= {through} Made the green.")
+  (secrets, through)
+}
+
+fn Referee.read_outcome(edit self, call: Call, through: Int) {
+  Bid { bidder, number } = @bids.last() else panic("there was nothing to call")
+  @screen.read("The bid of {number.with_commas()} was")
+  if through == number {
+    @rarities.add(:exact_bid)
+    @screen.read("exactly right, which is considered showing off.")
+  } else if through > number {
+    @screen.read("good, with {through - number} to spare.")
+  } else {
+    @screen.read("nonsense, by {number - through}.")
+  }
+
+  (winner, loser) = if through >= number { (bidder, call.caller) } else { (call.caller, bidder) }
+  (winner_was, loser_was) = (@position(winner), @position(loser))
+  stake = @light * if call.is_utter { 40 } else { 20 }
+  @move(winner, -stake)
+  @move(loser, stake)
+
+  @screen.read(match winner_was - @position(winner) {
+    0 => "{winner.does("win", "wins")}, but can get no nearer the line."
+    gained => "{winner.does("are", "is")} waved forward {gained.with_noun("place", "places")}."
+  })
+
+  @screen.read(match @position(loser) - loser_was {
+    0 => "{loser.subject} would slip back, but there is no more back."
+    lost => "{loser.does("slip", "slips")} back {lost.with_noun("place", "places")}."
+  })
+}
+
+fn Referee.move(edit self, player: Player, places: Int) {
+  at = @position(player) - 1
+  _ = @row.remove(at)
+  @row.insert((at + places).clamp(@crossed, 4999), player)
+}
+
+fn Referee.read_crossings(edit self, through: Int) {
+  for player in @row[@crossed..@crossed + through].filter_map(cyclist => cyclist) {
+    @screen.read("{player.does("cross", "crosses")} the line.")
+  }
+
+  @crossed += through
+}
+
+fn Referee.read_standings(edit self) {
+  @screen.read("{@crossed.with_commas()} have crossed and {@waiting().with_commas()} are waiting.")
+  for player in @order() {
+    position = @position(player)
+    @screen.read(
+      if position > @crossed {
+        "{player.subject} {nth(position - @crossed)} in the queue"
+      } else {
+        "{player.subject} crossed {nth(position)}"
+      }
+    )
+  }
+}
+
+// Only those who are still waiting talk, and not once you've crossed.
+fn Referee.skip_small_talk(edit self) {
+  players = @players()
+  if not players.has(:you) { return }
+  while players.first_where(player => @screen.is_at("{player.subject}: ")) is some(speaker) {
+    @screen.read("{speaker.subject}: \"")
+    _ = @screen.read_until("\"")
+  }
+}
+
+fn Referee.read_ending(edit self) {
+  @screen.read(match @order() {
+    [:you, ..] => "YOU WIN."
+    [first, :you, ..] => "SECOND OF FOUR. Only the {first.name} crossed before you"
+    [_, _, :you, last] => "THIRD OF FOUR. You have beaten the {last.name}"
+    else => "LAST OF FOUR."
+  })
+
+  expect not @screen.read_rest().contains(">") and @screen.has_ended()
+}
+
+fn with_sign(number: Int) -> Text { "{if number < 0 { "-" } else { "+" }}{number.abs()}" }
+
+fn nth(number: Int) -> Text {
+  is_plain = 11 <= number % 100 <= 13 or number % 10 > 3
+  number.with_commas() + if is_plain { "th" } else { ["th", "st", "nd", "rd"][number % 10] }
+}
+
+test "whatever you do, the screen shows a game that keeps the rules" (
+  seed: Int,
+  actions: List<Action>,
+) {
+  _ = follow_game(seed, actions)
+}
+
+// Mostly the least raise, which makes the bidding last.
+fn patient_action(edit rng: Rng) -> Action {
+  match rng.below(20) {
+    0 | 1 => :call(rng.chance(0.5))
+    2 | 3 => :raise_beyond_least(i8(rng.between(-2, 25)))
+    4 => :bid_short_of_limit(i8(rng.between(-1, 20)))
+    5 => :mumble
+    6 => :ask_queue
+    else => :raise_least
+  }
+}
+
+// Generated lists are short, and seldom last until the end of the queue.
+test "the rules are kept in long games, and in the rare cases that they reach" {
+  var rarities = Set<Rarity>()
+  for seed in 0..200 {
+    var rng = random.new(seed)
+    rarities.add_all(follow_game(seed, List.filled_by(100, _ => patient_action(edit rng))))
+  }
+
+  expect Rarity.all.filter(rarity => not rarities.has(rarity)) == []
+}
