@@ -16,6 +16,26 @@ fn Player.does(self, with_you: Str, with_others: Str) -> Text {
   "{@subject} {if self is :you { with_you } else { with_others }}"
 }
 
+// What a player who has learned the habits expects to see.
+table habit(regular: Player, effect: Int) -> Str? {
+  :nurse   | -120..=-60 => "takes her own pulse"
+  :nurse   | 1..=59     => "tightens her helmet"
+  :nurse   | 60..=120   => "tightens her helmet twice"
+  :courier | -120..=-60 => "unwraps a long lunch on a napkin"
+  :courier | -59..=-1   => "unwraps a long lunch"
+  :courier | 60..=120   => "zips up his bag"
+  :actuary | -120..=-60 => "removes and refits his left trouser clip"
+  :actuary | -59..=-1   => "adjusts his left trouser clip"
+  :actuary | 1..=59     => "adjusts his right trouser clip"
+  :actuary | 60..=120   => "removes and refits his right trouser clip"
+  _        | _          => none
+}
+
+fn is_habit(gesture: Str) -> Bool {
+  Player.all.any(player => [-60, -1, 1, 60].any(effect => habit(player, effect) == gesture))
+}
+
+data Note { regular: Player, effect: Int, gestures: List<Text> }
 data Bid { bidder: Player, number: Int }
 data Call { caller: Player, is_utter: Bool }
 
@@ -28,6 +48,7 @@ type Action =
   | call(is_utter: Bool)
   | mumble
   | ask_queue
+  | ask_notes
 
 // Some things are rare, so the referee records them for a test to check that they came up.
 type Rarity =
@@ -45,6 +66,8 @@ type Referee {
   crossed: Int = 0,
   light: Int = 0,
   bids: List<Bid> = [],
+  hands: Map<Player, List<Text>> = Map(),  // The gestures at this light, until it changes.
+  notes: List<Note> = [],
   drawn: Set<Mishap> = Set(),
   rarities: Set<Rarity> = Set(),
 }
@@ -75,6 +98,9 @@ fn Referee.least_bid(self) -> Int { (@bids.last()?.number else 0) + 10 }
 fn Referee.follow_light(edit self) {
   expect not @screen.has_ended()
   @screen.read("> Press Enter to wait at the red light.")
+  @screen.type_line("notes")
+  @read_notes()
+  @screen.read("> Press Enter to wait at the red light.")
   @screen.type_line("")
   @light += 1
   @bids.clear()
@@ -90,6 +116,9 @@ fn Referee.follow_light(edit self) {
   (secrets, through) = @read_report(players)
   yours = secrets[:you]
   expect spotted == "{yours.sighting} ({with_sign(yours.effect)})"
+  for regular, gestures in replace(edit @hands, Map()) {
+    @check_habit(Note { regular, effect: secrets[regular].effect, gestures })
+  }
 
   if call is some(made) { @read_outcome(made, through) }
   @read_crossings(through)
@@ -112,7 +141,8 @@ fn Referee.read_offer(edit self, players: [Player]) -> Bool {
 
   for regular in players.filter(player => player is not :you) {
     @screen.read(regular.subject)
-    _ = @screen.read_until(".")
+    (first, some(second)) = @screen.read_until(".").cut_text(", then ") else panic("one gesture")
+    @hands[regular] = [first, second]
   }
 
   @screen.read("The stake is {20 * @light} places.")
@@ -172,6 +202,10 @@ fn Referee.take_turn(edit self) -> Call? {
       @screen.type_line("queue")
       @read_standings()
     }
+    :ask_notes => {
+      @screen.type_line("notes")
+      @read_notes()
+    }
   }
 
   none
@@ -227,6 +261,40 @@ fn Referee.read_report(edit self, players: [Player]) -> (Map<Player, Mishap>, In
 
   @screen.read("= {through} Made the green.")
   (secrets, through)
+}
+
+// The habit for this news was on show, and no other. A long lunch also means bold bids.
+fn Referee.check_habit(edit self, take note: Note) {
+  shown = note.gestures.filter(gesture => is_habit(gesture))
+  expect shown.size <= 1 and shown.first() == habit(note.regular, note.effect)
+
+  if shown.any(gesture => gesture.contains("long lunch")) {
+    var standing = 0
+    for bid in @bids {
+      if bid.bidder is :courier { expect bid.number >= min(standing + 50, @waiting()) }
+      standing = bid.number
+    }
+  }
+
+  @notes.push(note)
+}
+
+// The notebook has figures only for lights that have changed.
+fn Referee.read_notes(edit self) {
+  if @notes.is_empty() {
+    @screen.read("Your notebook is blank until a light has changed.")
+    return
+  }
+
+  for regular in [Player.nurse, :courier, :actuary] {
+    @screen.read("{regular.subject}:")
+    for note in @notes.sorted_by(note => -note.effect) {
+      if note.regular != regular { continue }
+      @screen.read("{with_sign(note.effect)} {note.gestures.join(", ")}")
+    }
+
+    if @hands.get(regular) is some(gestures) { @screen.read("now {gestures.join(", ")}") }
+  }
 }
 
 fn Referee.read_outcome(edit self, call: Call, through: Int) {
@@ -329,6 +397,7 @@ fn patient_action(edit rng: Rng) -> Action {
     4 => :bid_short_of_limit(i8(rng.between(-1, 20)))
     5 => :mumble
     6 => :ask_queue
+    7 => :ask_notes
     else => :raise_least
   }
 }
