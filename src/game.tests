@@ -107,6 +107,51 @@ test "no regular's bid depends on the secret of anyone who has yet to speak" (
   expect opening_bids(seed, spotted)[..changed] == opening_bids(seed, swapped)[..changed]
 }
 
+// What's said after your move, until this regular speaks or the light changes. Your own moves are
+// given, so for you it goes on until the light changes.
+fn said_before(person: Person, take game: Game, move: Move) -> List<Event> {
+  events = game.play(move) catch _ { [] }
+  end = events.find_where(event => match event {
+    :bid(bid) => bid.bidder == person and person is not :you
+    :call(bet) => bet.caller == person and person is not :you
+    else => event is :green(_)
+  })
+
+  copy events[..end else events.size]
+}
+
+// Returns the most bids that had been made at any of your turns.
+fn swap_secrets_at_every_turn(seed: Int, steps: [Step]) -> Int {
+  var most_bids = 0
+  play_out(seed, steps, (game, _, _) => {
+    :your_turn(bidding) = game.phase else return
+    most_bids = max(most_bids, bidding.bids.size)
+    move: Move = :bid(bidding.least_bid())
+    for at, secret in game.secrets {
+      for other in [Mishap.cello, :racing_club] {
+        var twin = game
+        twin.secrets[at].mishap = other
+        expect said_before(secret.holder, twin, move) == said_before(secret.holder, game, move)
+      }
+    }
+  })
+
+  most_bids
+}
+
+test "at any turn of any game, nothing that's said depends on another's secret" (
+  seed: Int,
+  steps: List<Step>,
+) {
+  _ = swap_secrets_at_every_turn(seed, steps)
+}
+
+test "secrets are still kept when the bidding is long" {
+  least_raises = List.filled(100, Step.raise(0))
+  longest = List.filled_by(100, seed => swap_secrets_at_every_turn(seed, least_raises))
+  expect longest.any(bids => bids >= 16)
+}
+
 test "nobody bets if the usual flow would take everybody" {
   var game = Game.new(1)
   game.queue.let_through(4400)
