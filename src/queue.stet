@@ -26,9 +26,24 @@ pub fn Queue.position(self, person: Person) -> Position { @positions[Int(person)
 pub fn Queue.is_waiting(self, person: Person) -> Bool { @position(person) > @crossed }
 
 // All four, from the front to the back.
-pub fn Queue.order(self) -> List<Person> { Person.all.sorted_by(person => @position(person)) }
+pub fn Queue.order(self) -> List<Person> {
+  claim result.size == 4 and every person: Person { result.has(person) }
+  claim every a in 0..result.size {
+    every b in 0..a { @position(result[b]) < @position(result[a]) }
+  }
 
-pub fn Queue.still_waiting(self) -> List<Person> { @order().filter(person => @is_waiting(person)) }
+  Person.all.sorted_by(person => @position(person))
+}
+
+pub fn Queue.still_waiting(self) -> List<Person> {
+  claim result.size <= 4
+  claim every person: Person { result.has(person) == (@position(person) > @crossed) }
+  claim every a in 0..result.size {
+    every b in 0..a { @position(result[b]) < @position(result[a]) }
+  }
+
+  @order().filter(person => @is_waiting(person))
+}
 
 pub fn Queue.let_through(edit self, count: Count) {
   require count <= @waiting
@@ -47,6 +62,15 @@ pub fn Queue.settle(edit self, winner: Person, loser: Person, stake: Count) {
 
   claim @position(winner) <= max((old self).position(winner) - stake, @crossed + 1)
   claim @position(loser) >= min((old self).position(loser) + stake, 5000)
+
+  // Nobody is moved further than that, except by one place when somebody passes them.
+  claim @position(winner) >= max((old self).position(winner) - stake, @crossed + 1) - 1
+  claim @position(loser) <= min((old self).position(loser) + stake, 5000) + 1
+  claim every person: Person {
+    person == winner
+      or person == loser
+      or -1 <= @position(person) - (old self).position(person) <= 1
+  }
 
   // Winning never costs a place, and losing never gains one.
   claim @position(winner) <= (old self).position(winner)
