@@ -35,12 +35,28 @@ pub type Game {
   deck: Deck = Deck.new(),
   rng: Rng,
 }
+  claim (@phase is :over) == not @queue.is_waiting(:you)
+  claim if @phase is :your_turn(bidding) { bidding.turn() == :you and is_among(bidding, @queue) }
 
 pub fn Game.new(seed: Int) -> Game { Game { rng: random.new(seed) } }
 
 // Starts the next light, and plays until it's your turn or the light has changed.
 pub fn Game.next_light(edit self) -> List<Event> {
   require @phase is :between_lights
+
+  claim @light == old @light + 1
+  claim result.first() is some(:red(scene))
+    and scene.light == @light
+    and scene.queue == old @queue
+    and @secrets.has(Secret { holder: :you, mishap: scene.spotted })
+    and if old @queue.waiting > 600 and (old @queue).still_waiting().size >= 2 {
+      scene.stake == 20 * @light
+    } else {
+      scene.stake is none and @phase is not :your_turn(_)
+    }
+
+  claim every event in result { @bears_out(event, old @queue) }
+  claim @follows_from(result, [], old @queue)
 
   @light += 1
   players = @queue.still_waiting()
@@ -68,6 +84,30 @@ pub fn Game.play(edit self, move: Move) -> List<Event> {
 
   // A move that's refused costs you nothing, not even your turn.
   claim if fails { identical(self, old self) }
+  claim old @phase is :your_turn(bidding)
+    and succeeds == match move {
+      :bid(number) => (bidding.bids.last()?.number else 0) + 10 <= number <= old @queue.waiting
+      :call(_) => bidding.bids.size > 0
+    }
+
+  claim @light == old @light
+  claim if succeeds {
+    every event in result { @bears_out(event, old @queue) }
+  }
+
+  claim if succeeds and old @phase is :your_turn(bidding) {
+    @follows_from(result, bidding.bids, old @queue)
+  }
+
+  // Your move is made as you gave it.
+  claim if succeeds {
+    match move {
+      :bid(number) =>
+        result.first() is some(:bid(bid)) and bid.bidder == :you and bid.number == number
+      :call(scorn) =>
+        result.first() is some(:call(bet)) and bet.caller == :you and bet.scorn == scorn
+    }
+  }
 
   :your_turn(so_far) = @phase else panic("it's your turn")
   var bidding = so_far, events = List<Event>()
@@ -105,7 +145,17 @@ fn Game.watch_regulars(edit self, players: [Person]) -> List<Hands> {
 }
 
 fn Game.let_regulars_speak(edit self, take bidding: Bidding, edit events: List<Event>) {
+  proved require is_among(bidding, @queue) and @phase is not :over
+  proved require is_still_red(events)
+
+  claim (old events).is_prefix_of(events)
+  claim every event in events { @bears_out(event, old @queue) }
+  claim @follows_from(events[old events.size..], old bidding.bids, old @queue)
+
   while as_regular(bidding.turn()) is some(regular) {
+    invariant is_still_red(events) and (old events).is_prefix_of(events)
+    invariant bidding.bids == old bidding.bids + bids_in(events[old events.size..])
+
     move = tactics.choose(regular, @spotted_by(regular.person).effect, bidding, edit @rng)
     bet = speak(edit bidding, move, edit events) catch _ { panic("a regular's moves are legal") }
     if bet is not none {
@@ -123,6 +173,15 @@ fn Game.turn_green(edit self, bet: Bet?, edit events: List<Event>) {
   claim events.get(old events.size) is some(:green(report))
     and report.secrets == old @secrets
     and @queue.crossed == old @queue.crossed + report.through
+  claim (old events).is_prefix_of(events) and bids_in(events) == bids_in(old events)
+  claim @phase is not :your_turn(_)
+  claim if bet is some(made) {
+    events.get(old events.size + 1) is some(:settled(settlement)) and settlement.bet == made
+  }
+
+  claim every at in old events.size..events.size {
+    @bears_out(events[at], old @queue) and events[at] is not :call(_)
+  }
 
   report = Report.new(@secrets, @queue.waiting)
   events.push(:green(report))
@@ -153,4 +212,64 @@ fn settle(edit queue: Queue, bet: Bet, through: Count, stake: Int) -> Settlement
   gained = before.position(verdict.winner) - queue.position(verdict.winner)
   lost = queue.position(verdict.loser) - before.position(verdict.loser)
   Settlement { bet, verdict, through, gained, lost }
+}
+
+// The rest of this file defines the terms that the claims use.
+
+// The bidding is between those who are waiting, and can go as high as the queue is long.
+spec fn is_among(bidding: Bidding, queue: Queue) -> Bool {
+  bidding.players == queue.still_waiting()
+    and bidding.waiting == queue.waiting
+    and queue.waiting > 600
+}
+
+// What's told is true: this event agrees with how the game has gone on from the queue `before`.
+spec fn Game.bears_out(self, event: Event, before: Queue) -> Bool {
+  match event {
+    :green(report) =>
+      report.secrets == @secrets and @queue.crossed == before.crossed + report.through
+    :settled(settlement) => is_paid(settlement, 20 * @light, before, @queue)
+    :crossed(person) => before.is_waiting(person) and not @queue.is_waiting(person)
+    :red(_) | :bid(_) | :call(_) => true
+  }
+}
+
+// Nothing goes untold. While it's your turn, the queue stays put, no report goes out, and the bids
+// that count are those that were announced. A call is on the last of those, and is then settled.
+spec fn Game.follows_from(self, events: [Event], earlier: [Bid], before: Queue) -> Bool {
+  announced = earlier + bids_in(events)
+  if @phase is :your_turn(bidding) {
+    return bidding.bids == announced and @queue == before and is_still_red(events)
+  }
+
+  (any event in events { event is :green(_) }) and every at, event in events {
+    if event is :call(bet) {
+      bet.bid == announced.last()
+        and events.get(at + 2) is some(:settled(settlement))
+        and settlement.bet == bet
+    }
+  }
+}
+
+spec fn bids_in(events: [Event]) -> [Bid] {
+  events.flat_map(event => if event is :bid(bid) { [bid] } else { [] })
+}
+
+spec fn is_still_red(events: [Event]) -> Bool {
+  every event in events { event is :red(_) | :bid(_) }
+}
+
+// The bet is judged by how many really crossed. The winner gains the stake and the loser loses it,
+// as far as the ends of the queue allow, with one place more at the most for passing each other.
+spec fn is_paid(settlement: Settlement, stake: Int, before: Queue, after: Queue) -> Bool {
+  Settlement { bet, verdict, through, gained, lost } = settlement
+  Verdict { winner, loser } = verdict
+  places = if bet.scorn is :utter { 2 * stake } else { stake }
+  through == after.crossed - before.crossed
+    and winner == (if through >= bet.bid.number { bet.bid.bidder } else { bet.caller })
+    and loser == (if through >= bet.bid.number { bet.caller } else { bet.bid.bidder })
+    and gained == before.position(winner) - after.position(winner)
+    and lost == after.position(loser) - before.position(loser)
+    and 0 <= gained - min(places, before.position(winner) - before.crossed - 1) <= 1
+    and 0 <= lost - min(places, 5000 - before.position(loser)) <= 1
 }
