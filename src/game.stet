@@ -4,7 +4,7 @@ import random { Rng }
 import ./bidding { Bet, Bid, Bidding, Move, Verdict }
 import ./habits { Hands }
 import ./mishaps { Deck, Mishap }
-import ./people { Person, as_regular }
+import ./people { Person, Regular, as_regular }
 import ./queue { Count, Queue }
 import ./tactics
 import ./traffic { Report, Secret, Secrets, usual_flow }
@@ -45,6 +45,7 @@ pub fn Game.next_light(edit self) -> List<Event> {
   require @phase is :between_lights
 
   claim @light == old @light + 1
+  claim are_dealt_to(@secrets, old @queue)
   claim result.first() is some(:red(scene))
     and scene.light == @light
     and scene.queue == old @queue
@@ -54,6 +55,10 @@ pub fn Game.next_light(edit self) -> List<Event> {
     } else {
       scene.stake is none and @phase is not :your_turn(_)
     }
+
+  claim if result.first() is some(:red(scene)) and scene.stake is not none {
+    @are_true_hands(scene.hands, (old @queue).still_waiting())
+  }
 
   claim every event in result { @bears_out(event, old @queue) }
   claim @follows_from(result, [], old @queue)
@@ -90,7 +95,7 @@ pub fn Game.play(edit self, move: Move) -> List<Event> {
       :call(_) => bidding.bids.size > 0
     }
 
-  claim @light == old @light
+  claim @light == old @light and @secrets == old @secrets
   claim if succeeds {
     every event in result { @bears_out(event, old @queue) }
   }
@@ -139,6 +144,8 @@ fn Game.spotted_by(self, person: Person) -> Mishap {
 }
 
 fn Game.watch_regulars(edit self, players: [Person]) -> List<Hands> {
+  claim @are_true_hands(result, players)
+
   players
     .filter_map(person => as_regular(person))
     .map(regular => habits.watch(regular, @spotted_by(regular.person).effect, edit @rng))
@@ -221,6 +228,23 @@ spec fn is_among(bidding: Bidding, queue: Queue) -> Bool {
   bidding.players == queue.still_waiting()
     and bidding.waiting == queue.waiting
     and queue.waiting > 600
+}
+
+// Everyone who is waiting has one secret, and nobody else has any.
+spec fn are_dealt_to(secrets: [Secret], queue: Queue) -> Bool {
+  secrets.map(secret => secret.holder) == queue.still_waiting()
+}
+
+// Every regular who is playing shows their hands, which give away their own secret.
+spec fn Game.are_true_hands(self, shown: [Hands], players: [Person]) -> Bool {
+  (every regular: Regular {
+    players.has(regular.person) == any hands in shown { hands.regular == regular }
+  })
+    and every hands in shown {
+      any secret in @secrets {
+        secret.holder == hands.regular.person and hands.give_away(secret.mishap.effect)
+      }
+    }
 }
 
 // What's told is true: this event agrees with how the game has gone on from the queue `before`.

@@ -49,10 +49,33 @@ table fidgets(regular: Regular) -> [Str; 4] {
 // What everyone can see a regular doing at one light.
 pub data Hands { regular: Regular, tell: Tell?, gestures: [Text; 2] }
 
+// These hands show the regular's habit for this news, which is the same at every light of every
+// game. It's stated apart from `outlook` and `tell_for`, so that a slip there can't change it too.
+pub spec fn Hands.give_away(self, effect: Int) -> Bool {
+  is_good = effect > 0
+  is_large = effect.abs() >= 60
+  habit: Tell? = match (@regular, is_good, is_large) {
+    (:nurse, true, true) => :tightens_helmet_twice
+    (:nurse, true, false) => :tightens_helmet
+    (:nurse, false, true) => :takes_pulse
+    (:courier, true, true) => :zips_bag
+    (:courier, false, false) => :unwraps_lunch
+    (:courier, false, true) => :unwraps_lunch_with_napkin
+    (:actuary, true, true) => :refits_right_clip
+    (:actuary, true, false) => :adjusts_right_clip
+    (:actuary, false, false) => :adjusts_left_clip
+    (:actuary, false, true) => :refits_left_clip
+    (:nurse, false, false) | (:courier, true, false) => none
+  }
+
+  @tell == habit
+    and if habit is some(tell) { @gestures[0] == tell.text or @gestures[1] == tell.text }
+}
+
 // There are always two gestures, in either order, so that a tell doesn't stand out until it's been
 // learned.
 pub fn watch(regular: Regular, effect: Effect, edit rng: Rng) -> Hands {
-  claim result.regular == regular
+  claim result.regular == regular and result.give_away(effect)
   claim if regular is :nurse {
     (result.tell is some(:tightens_helmet | :tightens_helmet_twice)) == (effect > 0)
   }

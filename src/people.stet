@@ -20,3 +20,10 @@ pub table as_regular(person: Person) -> Regular? {
   :courier => :courier
   :actuary => :actuary
 }
+
+// The program plays each regular as themselves, and never plays you.
+claim every person: Person {
+  if as_regular(person) is some(regular) { regular.person == person } else { person == :you }
+}
+
+claim as_regular(:you) is none
