@@ -159,6 +159,18 @@ fn Game.let_regulars_speak(edit self, take bidding: Bidding, edit events: List<E
   claim every event in events { @bears_out(event, old @queue) }
   claim @follows_from(events[old events.size..], old bidding.bids, old @queue)
 
+  // The regulars don't peek. Each move is chosen from the speaker's own secret and what has been
+  // said aloud, and is then made as it was chosen.
+  claim before tactics.choose(regular, effect, said, _) {
+    regular.person == said.turn() and any secret in old @secrets {
+      secret.holder == regular.person and secret.mishap.effect == effect
+    }
+  }
+
+  claim before Bidding.play(said, move) {
+    last tactics.choose(_, _, heard, _) returned chosen and heard == said and chosen == move
+  }
+
   while as_regular(bidding.turn()) is some(regular) {
     invariant is_still_red(events) and (old events).is_prefix_of(events)
     invariant bidding.bids == old bidding.bids + bids_in(events[old events.size..])

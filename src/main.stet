@@ -1,7 +1,9 @@
 // Connects a session to standard input and output.
 import cli
 import io
+import ./game
 import ./session { Session }
+import ./tactics
 
 // Bluff with fellow cyclists over how many will make the next green light.
 data Options {
@@ -9,6 +11,9 @@ data Options {
 }
 
 Options is cli.Cli { seed as "--seed N" }
+
+// The proof that the regulars don't peek is about this one function, so nothing else may play them.
+claim never uses tactics.choose except [game.Game.let_regulars_speak]
 
 fn print(lines: [Text]) {
   for line in lines { Console.print(line) }
