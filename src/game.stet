@@ -30,13 +30,15 @@ pub type Phase = between_lights | your_turn(Bidding) | over
 pub type Game {
   pub readonly queue: Queue = Queue.new(),
   pub readonly phase: Phase = :between_lights,
-  light: Int = 0,
+  light: Int = 1,  // Between lights, this is the next one.
   secrets: Secrets = [],
   deck: Deck = Deck.new(),
   rng: Rng,
 }
   claim (@phase is :over) == not @queue.is_waiting(:you)
   claim if @phase is :your_turn(bidding) { bidding.turn() == :you and is_among(bidding, @queue) }
+  // Every green takes at least 120, so there are at most 42 lights.
+  claim @light >= 1 and (@phase is :over or @queue.crossed >= 120 * (@light - 1))
 
 pub fn Game.new(seed: Int) -> Game { Game { rng: random.new(seed) } }
 
@@ -44,14 +46,15 @@ pub fn Game.new(seed: Int) -> Game { Game { rng: random.new(seed) } }
 pub fn Game.next_light(edit self) -> List<Event> {
   require @phase is :between_lights
 
-  claim @light == old @light + 1
+  claim terminates
+  claim @light == old @light + if @phase is :your_turn(_) { 0 } else { 1 }
   claim are_dealt_to(@secrets, old @queue)
   claim result.first() is some(:red(scene))
-    and scene.light == @light
+    and scene.light == old @light
     and scene.queue == old @queue
     and @secrets.has(Secret { holder: :you, mishap: scene.spotted })
     and if old @queue.waiting > 600 and (old @queue).still_waiting().size >= 2 {
-      scene.stake == 20 * @light
+      scene.stake == 20 * old @light
     } else {
       scene.stake is none and @phase is not :your_turn(_)
     }
@@ -60,10 +63,9 @@ pub fn Game.next_light(edit self) -> List<Event> {
     @are_true_hands(scene.hands, (old @queue).still_waiting())
   }
 
-  claim every event in result { @bears_out(event, old @queue) }
+  claim every event in result { @bears_out(event, old self) }
   claim @follows_from(result, [], old @queue)
 
-  @light += 1
   players = @queue.still_waiting()
   @secrets = players.map(holder => Secret { holder, mishap: @deck.draw(edit @rng) })
 
@@ -73,14 +75,13 @@ pub fn Game.next_light(edit self) -> List<Event> {
   stake = if has_bet { some(@stake()) } else { none }
   scene = Scene { light: @light, queue: @queue, spotted: @spotted_by(:you), hands, stake }
 
-  var events: List<Event> = [:red(scene)]
-  if has_bet {
-    @let_regulars_speak(Bidding.new(players, @queue.waiting), edit events)
+  sequel = if has_bet {
+    @let_regulars_speak(Bidding.new(players, @queue.waiting))
   } else {
-    @turn_green(none, edit events)
+    @turn_green(none)
   }
 
-  events
+  [Event.red(scene)] + sequel
 }
 
 // Makes your move, and plays until it's your turn again or the light has changed.
@@ -95,9 +96,19 @@ pub fn Game.play(edit self, move: Move) -> List<Event> {
       :call(_) => bidding.bids.size > 0
     }
 
-  claim @light == old @light and @secrets == old @secrets
+  // Any other move brings the end nearer, since the number only goes up until the light changes.
+  claim terminates
+  claim if succeeds and old @phase is :your_turn(earlier) {
+    if @phase is :your_turn(later) {
+      @light == old @light and later.bids.size > earlier.bids.size
+    } else {
+      @light == old @light + 1
+    }
+  }
+
+  claim @secrets == old @secrets
   claim if succeeds {
-    every event in result { @bears_out(event, old @queue) }
+    every event in result { @bears_out(event, old self) }
   }
 
   claim if succeeds and old @phase is :your_turn(bidding) {
@@ -116,12 +127,12 @@ pub fn Game.play(edit self, move: Move) -> List<Event> {
 
   :your_turn(so_far) = @phase else panic("it's your turn")
   var bidding = so_far, events = List<Event>()
-  match speak(edit bidding, move, edit events) {
-    some(bet) => @turn_green(bet, edit events)
-    none => @let_regulars_speak(bidding, edit events)
+  sequel = match speak(edit bidding, move, edit events) {
+    some(bet) => @turn_green(bet)
+    none => @let_regulars_speak(bidding)
   }
 
-  events
+  events + sequel
 }
 
 fn speak(edit bidding: Bidding, move: Move, edit events: List<Event>) -> Bet? {
@@ -151,13 +162,12 @@ fn Game.watch_regulars(edit self, players: [Person]) -> List<Hands> {
     .map(regular => habits.watch(regular, @spotted_by(regular.person).effect, edit @rng))
 }
 
-fn Game.let_regulars_speak(edit self, take bidding: Bidding, edit events: List<Event>) {
+fn Game.let_regulars_speak(edit self, take bidding: Bidding) -> List<Event> {
   proved require is_among(bidding, @queue) and @phase is not :over
-  proved require is_still_red(events)
 
-  claim (old events).is_prefix_of(events)
-  claim every event in events { @bears_out(event, old @queue) }
-  claim @follows_from(events[old events.size..], old bidding.bids, old @queue)
+  claim @light == old @light + if @phase is :your_turn(_) { 0 } else { 1 }
+  claim every event in result { @bears_out(event, old self) }
+  claim @follows_from(result, old bidding.bids, old @queue)
 
   // The regulars don't peek. Each move is chosen from the speaker's own secret and what has been
   // said aloud, and is then made as it was chosen.
@@ -171,39 +181,39 @@ fn Game.let_regulars_speak(edit self, take bidding: Bidding, edit events: List<E
     last tactics.choose(_, _, heard, _) returned chosen and heard == said and chosen == move
   }
 
+  var events = List<Event>()
   while as_regular(bidding.turn()) is some(regular) {
-    invariant is_still_red(events) and (old events).is_prefix_of(events)
-    invariant bidding.bids == old bidding.bids + bids_in(events[old events.size..])
+    decreases bidding.waiting - (bidding.bids.last()?.number else 0)
+    invariant is_still_red(events)
+    invariant bidding.bids == old bidding.bids + bids_in(events)
 
     move = tactics.choose(regular, @spotted_by(regular.person).effect, bidding, edit @rng)
     bet = speak(edit bidding, move, edit events) catch _ { panic("a regular's moves are legal") }
-    if bet is not none {
-      @turn_green(bet, edit events)
-      return
-    }
+    if bet is not none { return events + @turn_green(bet) }
   }
 
   @phase = :your_turn(bidding)
+  events
 }
 
 // The bet is settled as the queue rolls forward, so even the last one can decide who crosses first.
-fn Game.turn_green(edit self, bet: Bet?, edit events: List<Event>) {
+fn Game.turn_green(edit self, bet: Bet?) -> List<Event> {
+  proved require @phase is not :over
+
   // The report that goes out is about this light's secrets, and its total is how many cross.
-  claim events.get(old events.size) is some(:green(report))
+  claim result.first() is some(:green(report))
     and report.secrets == old @secrets
     and @queue.crossed == old @queue.crossed + report.through
-  claim (old events).is_prefix_of(events) and bids_in(events) == bids_in(old events)
-  claim @phase is not :your_turn(_)
   claim if bet is some(made) {
-    events.get(old events.size + 1) is some(:settled(settlement)) and settlement.bet == made
+    result.get(1) is some(:settled(settlement)) and settlement.bet == made
   }
 
-  claim every at in old events.size..events.size {
-    @bears_out(events[at], old @queue) and events[at] is not :call(_)
-  }
+  claim every event in result { @bears_out(event, old self) and event is not :call(_) }
+  claim bids_in(result).size == 0
+  claim @phase is not :your_turn(_) and @light == old @light + 1
 
   report = Report.new(@secrets, @queue.waiting)
-  events.push(:green(report))
+  var events: List<Event> = [:green(report)]
   if bet is some(made) {
     events.push(:settled(settle(edit @queue, made, report.through, @stake())))
   }
@@ -213,7 +223,9 @@ fn Game.turn_green(edit self, bet: Bet?, edit events: List<Event>) {
   events.append(
     hopefuls.filter(person => not @queue.is_waiting(person)).map(person => Event.crossed(person))
   )
+  @light += 1
   @phase = if @queue.is_waiting(:you) { :between_lights } else { :over }
+  events
 }
 
 fn settle(edit queue: Queue, bet: Bet, through: Count, stake: Int) -> Settlement {
@@ -259,13 +271,13 @@ spec fn Game.are_true_hands(self, shown: [Hands], players: [Person]) -> Bool {
     }
 }
 
-// What's told is true: this event agrees with how the game has gone on from the queue `before`.
-spec fn Game.bears_out(self, event: Event, before: Queue) -> Bool {
+// What's told is true: this event agrees with how the game has gone on from `before`.
+spec fn Game.bears_out(self, event: Event, before: Game) -> Bool {
   match event {
     :green(report) =>
-      report.secrets == @secrets and @queue.crossed == before.crossed + report.through
-    :settled(settlement) => is_paid(settlement, 20 * @light, before, @queue)
-    :crossed(person) => before.is_waiting(person) and not @queue.is_waiting(person)
+      report.secrets == @secrets and @queue.crossed == before.queue.crossed + report.through
+    :settled(settlement) => is_paid(settlement, 20 * before.light, before.queue, @queue)
+    :crossed(person) => before.queue.is_waiting(person) and not @queue.is_waiting(person)
     :red(_) | :bid(_) | :call(_) => true
   }
 }

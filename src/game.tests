@@ -89,11 +89,10 @@ test "in any game, you're shown your own secret, and hands that follow the other
 
 // What the regulars say before your turn, if these are the secrets in the order of speaking.
 fn opening_bids(seed: Int, spotted: [Mishap; 4]) -> List<Event> {
-  var game = Game.new(seed), events = List<Event>()
+  var game = Game.new(seed)
   players = game.queue.order()
   game.secrets = List.filled_by(4, at => Secret { holder: players[at], mishap: spotted[at] })
-  game.let_regulars_speak(Bidding.new(players, 5000), edit events)
-  events
+  game.let_regulars_speak(Bidding.new(players, 5000))
 }
 
 test "no regular's bid depends on the secret of anyone who has yet to speak" (
