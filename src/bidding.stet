@@ -30,8 +30,19 @@ pub type Bidding {
   // The number only goes up, and never past the size of the queue, so the bidding has to end.
   claim every i in 1..@bids.size { @bids[i].number >= @bids[i - 1].number + least_raise }
   claim every bid in @bids { least_raise <= bid.number <= @waiting }
+  // Everyone speaks in turn.
+  claim are_different(@players)
+  claim every i, bid in @bids { bid.bidder == @players[i % @players.size] }
+
+pub spec fn are_different(players: [Person]) -> Bool {
+  every a in 0..players.size {
+    every b in 0..a { players[a] != players[b] }
+  }
+}
 
 pub fn Bidding.new(take players: Players, waiting: Count) -> Bidding {
+  proved require are_different(players)
+
   Bidding { players, waiting }
 }
 
@@ -56,6 +67,11 @@ pub fn Bidding.play(edit self, move: Move) -> Bet? {
 
   claim if succeeds and result is some(bet) {
     bet.bid == @bids.last() and bet.caller == @turn() and move == :call(bet.scorn)
+  }
+
+  // Nobody bets against themselves, or against somebody who isn't playing.
+  claim if succeeds and result is some(bet) {
+    bet.caller != bet.bid.bidder and @players.has(bet.caller) and @players.has(bet.bid.bidder)
   }
 
   match move {

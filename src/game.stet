@@ -36,7 +36,9 @@ pub type Game {
   rng: Rng,
 }
   claim (@phase is :over) == not @queue.is_waiting(:you)
-  claim if @phase is :your_turn(bidding) { bidding.turn() == :you and is_among(bidding, @queue) }
+  claim if @phase is :your_turn(bidding) {
+    bidding.turn() == :you and is_among(bidding, @queue) and are_dealt_to(@secrets, @queue)
+  }
   // Every green takes at least 120, so there are at most 42 lights.
   claim @light >= 1 and (@phase is :over or @queue.crossed >= 120 * (@light - 1))
 
@@ -47,6 +49,7 @@ pub fn Game.next_light(edit self) -> List<Event> {
   require @phase is :between_lights
 
   claim terminates
+  claim never panics
   claim @light == old @light + if @phase is :your_turn(_) { 0 } else { 1 }
   claim are_dealt_to(@secrets, old @queue)
   claim result.first() is some(:red(scene))
@@ -68,6 +71,10 @@ pub fn Game.next_light(edit self) -> List<Event> {
 
   players = @queue.still_waiting()
   @secrets = players.map(holder => Secret { holder, mishap: @deck.draw(edit @rng) })
+  prove are_dealt_to(@secrets, @queue)
+  prove every person in players {
+    any secret in @secrets { secret.holder == person }
+  }
 
   // If the usual flow would take everybody, there's nothing to bet on.
   has_bet = players.size >= 2 and @queue.waiting > usual_flow
@@ -98,6 +105,7 @@ pub fn Game.play(edit self, move: Move) -> List<Event> {
 
   // Any other move brings the end nearer, since the number only goes up until the light changes.
   claim terminates
+  claim never panics
   claim if succeeds and old @phase is :your_turn(earlier) {
     if @phase is :your_turn(later) {
       @light == old @light and later.bids.size > earlier.bids.size
@@ -163,7 +171,9 @@ fn Game.watch_regulars(edit self, players: [Person]) -> List<Hands> {
 }
 
 fn Game.let_regulars_speak(edit self, take bidding: Bidding) -> List<Event> {
-  proved require is_among(bidding, @queue) and @phase is not :over
+  proved require is_among(bidding, @queue)
+    and are_dealt_to(@secrets, @queue)
+    and @phase is not :over
 
   claim @light == old @light + if @phase is :your_turn(_) { 0 } else { 1 }
   claim every event in result { @bears_out(event, old self) }
@@ -199,6 +209,11 @@ fn Game.let_regulars_speak(edit self, take bidding: Bidding) -> List<Event> {
 // The bet is settled as the queue rolls forward, so even the last one can decide who crosses first.
 fn Game.turn_green(edit self, bet: Bet?) -> List<Event> {
   proved require @phase is not :over
+  proved require if bet is some(made) {
+    made.caller != made.bid.bidder
+      and @queue.is_waiting(made.caller)
+      and @queue.is_waiting(made.bid.bidder)
+  }
 
   // The report that goes out is about this light's secrets, and its total is how many cross.
   claim result.first() is some(:green(report))

@@ -74,6 +74,8 @@ fn estimate(regular: Regular, effect: Effect, bidding: Bidding) -> Int {
 // The news that would explain this person's most hopeful bid, if it was honest. Believing this is
 // what lets a regular be bluffed.
 fn hint(bidding: Bidding, person: Person) -> Int {
+  claim -100 <= result <= 100
+
   var hints = List<Int>(), from = safe_bid
   for bid in bidding.bids {
     if bid.bidder == person {
