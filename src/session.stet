@@ -31,6 +31,23 @@ pub fn Session.opening(self) -> List<Text> {
 pub fn Session.respond(edit self, line: Str) -> List<Text> {
   require not @is_over()
 
+  // At your turn, a legal move is made. Any other line leaves the game as it was.
+  claim if old @game.phase is :your_turn(bidding) {
+    if is_legal(commands.parse(line), bidding) {
+      Game.play returned _
+    } else {
+      identical(@game, old @game)
+    }
+  }
+
+  // The only move that's made for you is the one that you typed.
+  claim Game.play.calls.size <= 1
+  claim before Game.play(game, move) {
+    game.phase is :your_turn(bidding) and means(commands.parse(line), move, bidding)
+  }
+
+  claim @has_quit == (commands.parse(line) is :quit)
+
   reply = match commands.parse(line) {
     :quit => @quit()
     :help => help()
@@ -40,6 +57,25 @@ pub fn Session.respond(edit self, line: Str) -> List<Text> {
   }
 
   reply + @prompt()
+}
+
+spec fn is_legal(command: Command, bidding: Bidding) -> Bool {
+  standing = bidding.bids.last()?.number else 0
+  match command {
+    :bid(number) => standing + 10 <= number <= bidding.waiting
+    :raise(step) => 10 <= step <= bidding.waiting - standing
+    :call(_) => bidding.bids.size > 0
+    else => false
+  }
+}
+
+spec fn means(command: Command, move: Move, bidding: Bidding) -> Bool {
+  standing = bidding.bids.last()?.number else 0
+  match move {
+    :bid(number) =>
+      command == :bid(number) or (command is :raise(step) and number == standing + step)
+    :call(scorn) => command == :call(scorn)
+  }
 }
 
 pub fn Session.quit(edit self) -> List<Text> {
