@@ -106,10 +106,9 @@ test "no regular's bid depends on the secret of anyone who has yet to speak" (
   expect opening_bids(seed, spotted)[..changed] == opening_bids(seed, swapped)[..changed]
 }
 
-// What's said after your move, until this regular speaks or the light changes. Your own moves are
-// given, so for you it goes on until the light changes.
-fn said_before(person: Person, take game: Game, move: Move) -> List<Event> {
-  events = game.play(move) catch _ { [] }
+// What's told before this regular speaks or the light changes. Your own moves are chosen by the
+// test, so for you it goes on until the light changes.
+fn told_before(person: Person, events: [Event]) -> List<Event> {
   end = events.find_where(event => match event {
     :bid(bid) => bid.bidder == person and person is not :you
     :call(bet) => bet.caller == person and person is not :you
@@ -119,18 +118,23 @@ fn said_before(person: Person, take game: Game, move: Move) -> List<Event> {
   copy events[..end else events.size]
 }
 
+fn least_move(bidding: Bidding) -> Move {
+  if bidding.can_raise() { :bid(bidding.least_bid()) } else { :call(:plain) }
+}
+
 // Returns the most bids that had been made at any of your turns.
 fn swap_secrets_at_every_turn(seed: Int, steps: [Step]) -> Int {
   var most_bids = 0
   play_out(seed, steps, (game, _, _) => {
     :your_turn(bidding) = game.phase else return
     most_bids = max(most_bids, bidding.bids.size)
-    move: Move = :bid(bidding.least_bid())
+    move = least_move(bidding)
     for at, secret in game.secrets {
       for other in [Mishap.cello, :racing_club] {
-        var twin = game
+        var original = game, twin = game
         twin.secrets[at].mishap = other
-        expect said_before(secret.holder, twin, move) == said_before(secret.holder, game, move)
+        expect told_before(secret.holder, twin.play(move))
+          == told_before(secret.holder, original.play(move))
       }
     }
   })
@@ -149,6 +153,36 @@ test "secrets are still kept when the bidding is long" {
   least_raises = List.filled(100, Step.raise(0))
   longest = List.filled_by(100, seed => swap_secrets_at_every_turn(seed, least_raises))
   expect longest.any(bids => bids >= 16)
+}
+
+// Plays the next light with these secrets, in the order of speaking, while you raise by the least.
+// It leaves out what may depend on this person's secret: their hands, or the sight that you're
+// shown.
+fn light_apart_from(person: Person, take game: Game, spotted: [Mishap]) -> List<Event> {
+  game.deck = Deck.new(spotted.reversed())
+  var events = game.next_light()
+  while game.phase is :your_turn(bidding) { events += game.play(least_move(bidding)) }
+
+  :red(scene) = edit events[0] else panic("a light starts red")
+  scene.hands.retain(hands => hands.regular.person != person)
+  if person is :you { scene.spotted = :lace }
+  told_before(person, events)
+}
+
+test "from the deal onward, a secret changes only what its holder sees, does and says" (
+  seed: Int,
+  steps: List<Step>,
+  spotted: [Mishap; 4],
+  other: Mishap,
+) {
+  play_out(seed, steps, (game, _, _) => {
+    if game.phase is not :between_lights { return }
+    for at, person in game.queue.still_waiting() {
+      var swapped = spotted
+      swapped[at] = other
+      expect light_apart_from(person, game, swapped) == light_apart_from(person, game, spotted)
+    }
+  })
 }
 
 test "nobody bets if the usual flow would take everybody" {

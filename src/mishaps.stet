@@ -50,7 +50,9 @@ pub table Mishap | effect: Effect | sighting: Str                               
 // No mishap is drawn twice until they've all been drawn.
 pub type Deck { cards: List<Mishap> = [] }
 
-pub fn Deck.new() -> Deck { Deck {} }
+// Any cards that are given are drawn first, starting with the last. That lets a test choose the
+// secrets.
+pub fn Deck.new(take cards: List<Mishap> = []) -> Deck { Deck { cards } }
 
 pub fn Deck.draw(edit self, edit rng: Rng) -> Mishap {
   if @cards.is_empty() {
