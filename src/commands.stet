@@ -40,8 +40,20 @@ test parse {
   " Bid  1,200. "        => :bid(1200)
   "+30"                  => :raise(30)
   "r"                    => :raise(10)
+  "raise"                => :raise(10)
+  "n"                    => :call(:plain)
+  "call"                 => :call(:plain)
   "Nonsense!"            => :call(:plain)
   "utter nonsense"       => :call(:utter)
+  "u"                    => :call(:utter)
+  "UTTER"                => :call(:utter)
+  "queue"                => :show_queue
+  "notes"                => :show_notes
+  "help"                 => :help
+  "?"                    => :help
+  "quit"                 => :quit
+  "exit"                 => :quit
+  "q"                    => :unknown
   ""                     => :unknown
   "-5"                   => :unknown
   "++5"                  => :unknown
@@ -49,4 +61,10 @@ test parse {
   "6.5"                  => :unknown
   "not nonsense"         => :unknown
   "99999999999999999999" => :unknown
+}
+
+test "any number is read as it was typed" (number: u32) {
+  for text in ["{number}", Int(number).with_commas()] {
+    expect parse(text) == :bid(number) and parse("+{text}") == :raise(number)
+  }
 }

@@ -21,6 +21,12 @@ test "the fidgets don't depend on the news" (
   expect rng.next() == twin.next()
 }
 
+test "a tell can come first or second, so its place doesn't give it away" {
+  var rng = random.new(1)
+  firsts = List.filled_by(100, _ => watch(:nurse, 30, edit rng).gestures[0])
+  expect 30 <= firsts.count(gesture => gesture == "tightens her helmet") <= 70
+}
+
 fn tell_of(regular: Regular, effect: Effect) -> Tell? {
   var rng = random.new(1)
   watch(regular, effect, edit rng).tell

@@ -10,6 +10,24 @@ test ordinal {
   5000 => "5,000th"
 }
 
+test "every bid that could be made is printed with its own number, and no other" {
+  bidder = each(Person.all)
+  for number in 10..=5000 {
+    [line] = describe(:bid(Bid { bidder, number })) else panic("a bid takes one line")
+    expect line.starts_with("  {bidder.subject}: ")
+    expect line.bytes.filter(byte => byte.is_digit()).to_int() == number
+  }
+}
+
+test "you're told when there's nobody left to bet with" {
+  var queue = Queue.new()
+  for regular in [Person.nurse, :courier, :actuary] { queue.settle(regular, :you, 2000) }
+  queue.let_through(3500)
+  scene = Scene { light: 7, queue, spotted: :wasp, hands: [], stake: none }
+  expect describe(:red(scene)).last()
+    == "There is nobody left to bet with. You think of a number anyway."
+}
+
 test "a traffic report names each cause and who had spotted it" {
   secrets: Secrets = [
     Secret { holder: :nurse, mishap: :tramline },

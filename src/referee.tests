@@ -69,6 +69,7 @@ type Referee {
   hands: Map<Player, List<Text>> = Map(),  // The gestures at this light, until it changes.
   notes: List<Note> = [],
   drawn: Set<Mishap> = Set(),
+  remarks: Set<Text> = Set(),
   rarities: Set<Rarity> = Set(),
 }
 
@@ -123,7 +124,7 @@ fn Referee.follow_light(edit self) {
   if call is some(made) { @read_outcome(made, through) }
   @read_crossings(through)
   @read_standings()
-  @skip_small_talk()
+  @read_small_talk()
 }
 
 // Returns whether there's a bet at this light.
@@ -354,14 +355,19 @@ fn Referee.read_standings(edit self) {
   }
 }
 
-// Only those who are still waiting talk, and not once you've crossed.
-fn Referee.skip_small_talk(edit self) {
+// Only those who are still waiting talk. They never repeat themselves, and stop once you've
+// crossed.
+fn Referee.read_small_talk(edit self) {
   players = @players()
   if not players.has(:you) { return }
   while players.first_where(player => @screen.is_at("{player.subject}: ")) is some(speaker) {
     @screen.read("{speaker.subject}: \"")
-    _ = @screen.read_until("\"")
+    remark = @screen.read_until("\"")
+    expect not @remarks.has(remark)
+    @remarks.add(remark)
   }
+
+  expect not @remarks.is_empty()
 }
 
 fn Referee.read_ending(edit self) {

@@ -20,6 +20,36 @@ test "a line that isn't a legal move changes nothing, and you're asked again" (s
   for line in ["r", "n", ""] { expect session.respond(line) == untouched.respond(line) }
 }
 
+test "between lights, a question is answered, and any other line goes on to the next light" {
+  var session = Session.new(1), untouched = Session.new(1)
+  for line in ["notes", "queue", "help"] {
+    expect session.respond(line).last() == "> Press Enter to wait at the red light."
+  }
+
+  expect session.respond(each("620", "+30", "n", "utter nonsense", "eh?")) == untouched.respond("")
+}
+
+test "the help gives the stake and the least raise, and is shown at the start" {
+  shown = flatten(at_your_turn(1).respond("help"))
+  expect shown.contains("If at least that many get through, the bidder wins.")
+  expect shown.contains("by 20 more places at each light.")
+  expect shown.contains("the least allowed, which is 10 ")
+  expect flatten(Session.new(1).opening()).contains(shown.cut_text(" > ").0)
+}
+
+test "a raise that's too large to add up is refused like any other that's too high" {
+  var session = at_your_turn(1)
+  _ = session.respond("n")
+  _ = session.respond("")
+  expect session.respond("+9223372036854775807")[0] == session.respond("5000")[0]
+}
+
+test "you can quit at any prompt, and aren't asked again" {
+  var session = each(Session.new(1), at_your_turn(1))
+  expect session.respond("quit") == ["You get off and walk. It is much quicker."]
+  expect session.is_over()
+}
+
 test "a raise is counted from the last bid" (seed: Int) {
   var session = at_your_turn(seed)
   :your_turn(bidding) = session.game.phase else panic("it's your turn")
