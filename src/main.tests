@@ -18,3 +18,26 @@ test "the end of the input ends the game, and a bad option is refused" with scen
     expect run_command("--seed soon").exit_code == 2
   })
 }
+
+test "the program prints all of a session's lines, and then the seed" (seed: Int) with scenarios {
+  typed = List.filled_by(200, at => ["raise", "notes", "+30", "utter nonsense"][at % 4])
+  var session = Session.new(seed), lines = session.opening()
+  for line in typed {
+    if not session.is_over() { lines += session.respond(line) }
+  }
+
+  expected = lines.join("\n") + "\n(To replay this game, use --seed {seed}.)\n"
+  scenarios.run(main, autostart: false, () => {
+    played = run_command("--seed {seed}", input: typed.join("\n"))
+    expect played.exit_code == 0 and played.stdout == expected
+  })
+}
+
+test "without a seed, games differ, and the seed that's printed replays one" with scenarios {
+  scenarios.run(main, autostart: false, () => {
+    games = List.filled_by(2, _ => run_command("", input: "\nn\n").stdout)
+    expect games[0] != games[1]
+    (_, some(seed)) = games[0].trim().trim_suffix(".)").cut_last(' ') else panic("no seed")
+    expect run_command("--seed {seed}", input: "\nn\n").stdout == games[0]
+  })
+}

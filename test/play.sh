@@ -34,3 +34,9 @@ done
   printf '\nquit\n'
 } | "$PROGRAM" > game
 test "$(grep -c 'Nobody caught that' game)" = 2
+
+# Input that can't be read is reported, and isn't taken for quitting.
+status=0
+"$PROGRAM" < . > game 2> errors || status=$?
+test "$status" = 1
+grep -q 'standard input' errors
