@@ -30,6 +30,12 @@ pub fn choose(regular: Regular, effect: Effect, bidding: Bidding, edit rng: Rng)
     :call(_) => bidding.bids.size > 0
   }
 
+  // You get a say at every light, unless there's no room left to raise.
+  claim if result is :call(_) {
+    (any bid in bidding.bids { bid.bidder == :you })
+      or (bidding.bids.last()?.number else 0) + 10 > bidding.waiting
+  }
+
   // With bad news, which is when his lunch is out, the courier's bids are bold.
   claim if regular is :courier and effect < 0 and result is :bid(number) {
     number >= min((bidding.bids.last()?.number else 0) + 50, bidding.waiting)
