@@ -194,7 +194,7 @@ fn Game.let_regulars_speak(edit self, take bidding: Bidding) -> List<Event> {
   var events = List<Event>()
   while as_regular(bidding.turn()) is some(regular) {
     decreases bidding.waiting - (bidding.bids.last()?.number else 0)
-    invariant is_still_red(events)
+    invariant every event in events { event is :bid(_) }
     invariant bidding.bids == old bidding.bids + bids_in(events)
 
     move = tactics.choose(regular, @spotted_by(regular.person).effect, bidding, edit @rng)
@@ -293,7 +293,8 @@ spec fn Game.bears_out(self, event: Event, before: Game) -> Bool {
       report.secrets == @secrets and @queue.crossed == before.queue.crossed + report.through
     :settled(settlement) => is_paid(settlement, 20 * before.light, before.queue, @queue)
     :crossed(person) => before.queue.is_waiting(person) and not @queue.is_waiting(person)
-    :red(_) | :bid(_) | :call(_) => true
+    :red(scene) => @secrets.has(Secret { holder: :you, mishap: scene.spotted })
+    :bid(_) | :call(_) => true
   }
 }
 
