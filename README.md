@@ -24,25 +24,48 @@ get through. The stake is 20 places at the first light, and 20 more at each one 
 Mouths may lie, but hands don't. Some gestures mean nothing, and the rest mean the same in every game.
 
 ## What's proved
-- Those who have crossed and those waiting always total five thousand, and no two players share a
-  place.
-- A traffic report's total is the usual flow plus every secret's effect, less any room that went
+The proofs cover the game from the command that a line was read as, to the events that the game
+announces. They stop short of the words: reading a line and printing an event are only tested.
+
+- **The queue.** Those who have crossed and those waiting always total five thousand, and no two
+  players share a place. Anyone who is announced as crossing has just crossed.
+- **The report.** Its total is the usual flow plus every secret's effect, less any room that went
   unused because the queue ran out. Exactly that many cross. It's at least 120, or all who are left.
-- A bid is accepted exactly when it raises by 10 or more and is no more than are waiting. A move that
-  the rules refuse changes nothing. The regulars only choose moves that the rules allow.
-- The bidder wins a bet if at least that many get through, and otherwise the caller does.
-- Settling a bet never costs the winner a place or gains the loser one, and takes nobody over the
-  line or back across it.
-- Given a regular's news, the habit that's chosen shows correctly whether it's good or bad, and the
-  courier's bids on bad news raise by at least 50, or as far as the queue allows.
+- **Your turn.** A bid is accepted exactly when it raises by 10 or more and is no more than are
+  waiting in the queue. A legal move is made as you gave it, "utter" included. Any other line leaves
+  the game as it was.
+- **The bidding.** There's a stake exactly when more than 600 are waiting, with a regular among them.
+  Those who are waiting speak in turn, front first. The regulars only choose legal moves, and don't
+  call until you've bid, unless there's no room to raise.
+- **The bet.** A call is on the last bid that was announced, and is always settled. The bidder wins if
+  at least that many cross, and otherwise the caller does.
+- **The stake.** It's announced as 20 places times the number of the light. That's what the winner
+  gains and the loser loses, or twice that for utter nonsense, as far as the ends of the queue allow,
+  and with at most one place more for passing each other. Settling never costs the winner a place or
+  gains the loser one, moves nobody else by more than one, and takes nobody over the line or back.
+- **Habits.** Whenever there's a stake, every regular who is waiting shows their hands. These have the
+  habit for that regular's own secret, by whether it's good or bad and large or small, in the same way
+  in every game. The courier's bids on bad news raise by at least 50, or as far as the queue allows.
+- **Secrets.** However long the bidding, the code that chooses a regular's move is given that
+  regular's own secret, and the move is made as it was chosen. The red light shows you your own
+  secret. It's the one that the report then uses, and no report goes out while the bidding is open.
+- **The end.** Every legal move adds a bid or changes the light, and you cross within 42 lights. No
+  move or light can crash or hang the rules in src/game.stet.
 
 ## What's only tested
-- Nobody sees another's secret. Bidding tactics are passed only the regular's own news and the spoken
-  bids, and the text is made only from public events. Tests swap the secrets and search the screen.
-- Each regular's habits come from their own secret, and show how large the news is.
-- The right stake is applied, and the queue moves as a row of five thousand cyclists would.
-- Reading what you type, everything that's printed, and that whole games end.
-- Skill pays. In 400 simulated games each, a player who reads hands wins about three in four, one who
-  ignores them about one in four, and one who always calls or always raises about one in seven.
+- **All that's printed, and reading what you type.** A referee (src/referee.tests) follows hundreds of
+  whole games from the screen alone, with its own row of five thousand cyclists. It checks your
+  secret, the gestures, stakes, bids, refusals, reports, places, notebook and ending, and fails on any
+  line that it doesn't expect. Other tests check that the program prints just those lines.
+- **That a secret leaks in no other way,** such as through the random numbers. Tests swap one secret,
+  at the deal and at each of your turns. Swapping yours must change nothing else before the green,
+  and swapping a regular's must change only their hands until they next speak.
+- That every light with a stake ends in a call, that only a bet changes the order of the queue, and
+  that every crossing is announced.
+- That fidgets mean nothing, and that mishaps and small talk aren't repeated.
+- **Skill pays.** In 400 simulated games each, a player who reads hands wins about three in four, one
+  who ignores them about one in four, and one who always calls or always raises about one in seven.
 
-That a bet is between two different people who are both still waiting is checked at run time.
+## What's checked at run time
+That a line is only answered before the game is over, and that the notebook finds each regular's
+secret in the report. A failure of either would stop the program.
