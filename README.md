@@ -56,7 +56,7 @@ announces. They stop short of the words: reading a line and printing an event ar
 - **All that's printed, and reading what you type.** A referee (src/referee.tests) follows hundreds of
   whole games from the screen alone, with its own row of five thousand cyclists. It checks your
   secret, the gestures, stakes, bids, refusals, reports, places, notebook and ending, and fails on any
-  line that it doesn't expect. Other tests check that the program prints just those lines.
+  extra line during play. Other tests check that the program prints just what the referee reads.
 - **That a secret leaks in no other way,** such as through the random numbers. Tests swap one secret,
   at the deal and at each of your turns. Swapping yours must change nothing else before the green,
   and swapping a regular's must change only their hands until they next speak.
