@@ -106,6 +106,20 @@ test "no regular's bid depends on the secret of anyone who has yet to speak" (
   expect opening_bids(seed, spotted)[..changed] == opening_bids(seed, swapped)[..changed]
 }
 
+test "the nurse answers the courier's bid in the same way, whether or not it was a bluff" {
+  var compared = 0
+  for seed in 0..100 {
+    [_, bluff, answer] =
+      opening_bids(seed, [:oil, :cello, :tailwind, :lace]) else panic("three bid")
+    honest = opening_bids(seed, [:oil, :nuns, :tailwind, :lace])
+    if honest[1] != bluff { continue }
+    expect honest[2] == answer
+    compared += 1
+  }
+
+  expect compared >= 10
+}
+
 // What's told before this regular speaks or the light changes. Your own moves are chosen by the
 // test, so for you it goes on until the light changes.
 fn told_before(person: Person, events: [Event]) -> List<Event> {
