@@ -120,16 +120,26 @@ test "the nurse answers the courier's bid in the same way, whether or not it was
   expect compared >= 10
 }
 
-// What's told before this regular speaks or the light changes. Your own moves are chosen by the
-// test, so for you it goes on until the light changes.
-fn told_before(person: Person, events: [Event]) -> List<Event> {
-  end = events.find_where(event => match event {
-    :bid(bid) => bid.bidder == person and person is not :you
-    :call(bet) => bet.caller == person and person is not :you
-    else => event is :green(_)
-  })
+fn is_said_by(person: Person, event: Event) -> Bool {
+  match event {
+    :bid(bid) => bid.bidder == person
+    :call(bet) => bet.caller == person
+    else => false
+  }
+}
 
-  copy events[..end else events.size]
+// These were told in two games that differ only in this person's secret. They have to agree until
+// the light changes, or until that person says something different. Your own moves are chosen by
+// the test, so you never do.
+fn expect_secret_kept(holder: Person, told: [Event], twin_told: [Event]) {
+  for at, event in told {
+    twin = twin_told[at]
+    if event is :green(_) and twin is :green(_) { return }
+    if event != twin and is_said_by(holder, event) and is_said_by(holder, twin) { return }
+    expect event == twin
+  }
+
+  expect told.size == twin_told.size
 }
 
 fn least_move(bidding: Bidding) -> Move {
@@ -147,8 +157,7 @@ fn swap_secrets_at_every_turn(seed: Int, steps: [Step]) -> Int {
       for other in [Mishap.cello, :racing_club] {
         var original = game, twin = game
         twin.secrets[at].mishap = other
-        expect told_before(secret.holder, twin.play(move))
-          == told_before(secret.holder, original.play(move))
+        expect_secret_kept(secret.holder, original.play(move), twin.play(move))
       }
     }
   })
@@ -180,7 +189,7 @@ fn light_apart_from(person: Person, take game: Game, spotted: [Mishap]) -> List<
   :red(scene) = edit events[0] else panic("a light starts red")
   scene.hands.retain(hands => hands.regular.person != person)
   if person is :you { scene.spotted = :lace }
-  told_before(person, events)
+  events
 }
 
 test "from the deal onward, a secret changes only what its holder sees, does and says" (
@@ -194,9 +203,27 @@ test "from the deal onward, a secret changes only what its holder sees, does and
     for at, person in game.queue.still_waiting() {
       var swapped = spotted
       swapped[at] = other
-      expect light_apart_from(person, game, swapped) == light_apart_from(person, game, spotted)
+      told = light_apart_from(person, game, spotted)
+      expect_secret_kept(person, told, light_apart_from(person, game, swapped))
     }
   })
+}
+
+// Generated secrets are seldom so alike that their holder says the same for both.
+test "a secret is still kept after its holder has spoken, whatever it's swapped for" {
+  at = each(0..4)
+  for seed in 0..50 {
+    var rng = random.new(seed)
+    game = Game.new(seed)
+    person = game.queue.order()[at]
+    spotted = rng.sample(Mishap.all, 4)
+    told = light_apart_from(person, game, spotted)
+    for other in Mishap.all {
+      var swapped = copy spotted
+      swapped[at] = other
+      expect_secret_kept(person, told, light_apart_from(person, game, swapped))
+    }
+  }
 }
 
 test "nobody bets if the usual flow would take everybody" {
