@@ -197,7 +197,7 @@ fn Game.let_regulars_speak(edit self, take bidding: Bidding) -> List<Event> {
     invariant every event in events { event is :bid(_) }
     invariant bidding.bids == old bidding.bids + bids_in(events)
 
-    move = tactics.choose(regular, @spotted_by(regular.person).effect, bidding, edit @rng)
+    move = tactics.choose(regular, @spotted_by(regular.person).effect, bidding, @rng.next())
     bet = speak(edit bidding, move, edit events) catch _ { panic("a regular's moves are legal") }
     if bet is not none { return events + @turn_green(bet) }
   }

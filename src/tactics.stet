@@ -1,5 +1,5 @@
 // How the regulars bid. Each is given only their own news and what has been said aloud.
-import random { Rng }
+import random
 import ./bidding { Bidding, Move, least_raise }
 import ./mishaps { Effect }
 import ./people { Person, Regular }
@@ -21,7 +21,9 @@ const safe_bid = usual_flow - 150
 // An honest raise goes halfway to this much below the bidder's estimate.
 const caution = 40
 
-pub fn choose(regular: Regular, effect: Effect, bidding: Bidding, edit rng: Rng) -> Move {
+// This takes a seed, and not the game's generator, because how much is drawn depends on the news.
+// With a shared generator, one regular's secret would sway what the others say.
+pub fn choose(regular: Regular, effect: Effect, bidding: Bidding, seed: i128) -> Move {
   require bidding.waiting > usual_flow
 
   // A regular only makes moves that the rules allow.
@@ -41,6 +43,7 @@ pub fn choose(regular: Regular, effect: Effect, bidding: Bidding, edit rng: Rng)
     number >= min((bidding.bids.last()?.number else 0) + 50, bidding.waiting)
   }
 
+  var rng = random.new(seed)
   expected = estimate(regular, effect, bidding) + rng.between(-15, 15)
   standing = bidding.bids.last()?.number else 0
   is_bluffing = regular is :courier and effect < 0

@@ -1,5 +1,3 @@
-import random
-
 // You open, and the nurse and the courier follow.
 fn after(numbers: [Int], waiting: Int = 5000) -> Bidding {
   var bidding = Bidding.new([:you, :nurse, :courier], waiting)
@@ -7,24 +5,19 @@ fn after(numbers: [Int], waiting: Int = 5000) -> Bidding {
   bidding
 }
 
-fn move_of(regular: Regular, effect: Effect, bidding: Bidding, seed: Int) -> Move {
-  var rng = random.new(seed)
-  choose(regular, effect, bidding, edit rng)
-}
-
 test "the same bid is raised on good news and called on bad" (seed: Int) {
-  expect move_of(:nurse, 100, after([610]), seed) is :bid(_)
-  expect move_of(:nurse, -100, after([610]), seed) is :call(_)
+  expect choose(:nurse, 100, after([610]), seed) is :bid(_)
+  expect choose(:nurse, -100, after([610]), seed) is :call(_)
 }
 
 test "an absurd bid is utter nonsense, whatever the news" (effect: Effect, seed: Int) {
-  expect move_of(:nurse, effect, after([2000]), seed) == :call(:utter)
-  expect move_of(:courier, effect, after([500, 2000]), seed) == :call(:utter)
+  expect choose(:nurse, effect, after([2000]), seed) == :call(:utter)
+  expect choose(:courier, effect, after([500, 2000]), seed) == :call(:utter)
 }
 
 test "the courier bids higher on bad news than on middling news" (seed: Int) {
-  :bid(bluff) = move_of(:courier, -60, after([500, 520]), seed) else panic("he called")
-  :bid(honest) = move_of(:courier, 10, after([500, 520]), seed) else panic("he called")
+  :bid(bluff) = choose(:courier, -60, after([500, 520]), seed) else panic("he called")
+  :bid(honest) = choose(:courier, 10, after([500, 520]), seed) else panic("he called")
   expect bluff >= 570 and bluff > honest
 }
 
@@ -35,9 +28,9 @@ test "a bold bid of yours raises a regular's hopes" {
 test "nobody calls before you've had a turn" (effect: Effect, seed: Int) {
   var bidding = Bidding.new([:courier, :nurse, :you], 5000)
   _ = bidding.play(:bid(700))
-  expect move_of(:nurse, effect, bidding, seed) is :bid(_)
+  expect choose(:nurse, effect, bidding, seed) is :bid(_)
 }
 
 test "a regular who can't raise calls" (seed: Int) {
-  expect move_of(:nurse, 120, after([601], waiting: 605), seed) == :call(:plain)
+  expect choose(:nurse, 120, after([601], waiting: 605), seed) == :call(:plain)
 }
