@@ -289,8 +289,10 @@ spec fn Game.are_true_hands(self, shown: [Hands], players: [Person]) -> Bool {
 // What's told is true: this event agrees with how the game has gone on from `before`.
 spec fn Game.bears_out(self, event: Event, before: Game) -> Bool {
   match event {
-    :green(report) =>
-      report.secrets == @secrets and @queue.crossed == before.queue.crossed + report.through
+    :green(report) => report.secrets == @secrets
+      and report.through
+        == min(600 + @secrets.sum(secret => secret.mishap.effect), before.queue.waiting)
+      and @queue.crossed == before.queue.crossed + report.through
     :settled(settlement) => is_paid(settlement, 20 * before.light, before.queue, @queue)
     :crossed(person) => before.queue.is_waiting(person) and not @queue.is_waiting(person)
     :red(scene) => @secrets.has(Secret { holder: :you, mishap: scene.spotted })
