@@ -49,8 +49,8 @@ table fidgets(regular: Regular) -> [Str; 4] {
 // What everyone can see a regular doing at one light.
 pub data Hands { regular: Regular, tell: Tell?, gestures: [Text; 2] }
 
-// These hands show the regular's habit for this news, which is the same at every light of every
-// game. It's stated apart from `outlook` and `tell_for`, so that a slip there can't change it too.
+// These hands show the regular's habit for this news, and no other. It's the same in every game,
+// and is stated apart from `outlook` and `tell_for`, so that a slip there can't change it too.
 pub spec fn Hands.give_away(self, effect: Int) -> Bool {
   is_good = effect > 0
   is_large = effect.abs() >= 60
@@ -68,8 +68,9 @@ pub spec fn Hands.give_away(self, effect: Int) -> Bool {
     (:nurse, false, false) | (:courier, true, false) => none
   }
 
-  @tell == habit
-    and if habit is some(tell) { @gestures[0] == tell.text or @gestures[1] == tell.text }
+  @tell == habit and every tell: Tell {
+    (@gestures[0] == tell.text or @gestures[1] == tell.text) == (habit == tell)
+  }
 }
 
 // There are always two gestures, in either order, so that a tell doesn't stand out until it's been
