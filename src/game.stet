@@ -338,4 +338,19 @@ spec fn is_paid(settlement: Settlement, stake: Int, before: Queue, after: Queue)
     and lost == after.position(loser) - before.position(loser)
     and 0 <= gained - min(places, before.position(winner) - before.crossed - 1) <= 1
     and 0 <= lost - min(places, 5000 - before.position(loser)) <= 1
+    and spares_others(verdict, before, after)
+}
+
+// Anyone else who was waiting shifts by one place at the most, and stays behind those who had
+// already crossed. Those stay where they are.
+spec fn spares_others(verdict: Verdict, before: Queue, after: Queue) -> Bool {
+  every person: Person {
+    shift = after.position(person) - before.position(person)
+    if before.is_waiting(person) {
+      after.position(person) > before.crossed
+        and (person == verdict.winner or person == verdict.loser or -1 <= shift <= 1)
+    } else {
+      shift == 0
+    }
+  }
 }
