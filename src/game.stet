@@ -68,6 +68,7 @@ pub fn Game.next_light(edit self) -> List<Event> {
 
   claim every event in result { @bears_out(event, old self) }
   claim @follows_from(result, [], old @queue)
+  claim @tells_of_every_move(result, old @queue)
 
   players = @queue.still_waiting()
   @secrets = players.map(holder => Secret { holder, mishap: @deck.draw(edit @rng) })
@@ -122,6 +123,8 @@ pub fn Game.play(edit self, move: Move) -> List<Event> {
   claim if succeeds and old @phase is :your_turn(bidding) {
     @follows_from(result, bidding.bids, old @queue)
   }
+
+  claim if succeeds { @tells_of_every_move(result, old @queue) }
 
   // Your move is made as you gave it.
   claim if succeeds {
@@ -178,6 +181,7 @@ fn Game.let_regulars_speak(edit self, take bidding: Bidding) -> List<Event> {
   claim @light == old @light + if @phase is :your_turn(_) { 0 } else { 1 }
   claim every event in result { @bears_out(event, old self) }
   claim @follows_from(result, old bidding.bids, old @queue)
+  claim @tells_of_every_move(result, old @queue)
 
   // The regulars don't peek. Each move is chosen from the speaker's own secret and what has been
   // said aloud, and is then made as it was chosen.
@@ -225,6 +229,12 @@ fn Game.turn_green(edit self, bet: Bet?) -> List<Event> {
 
   claim every event in result { @bears_out(event, old self) and event is not :call(_) }
   claim bids_in(result).size == 0
+  claim every person: Person {
+    if (old @queue).is_waiting(person) and not @queue.is_waiting(person) {
+      crossings_in(result).has(person)
+    }
+  }
+
   claim @phase is not :your_turn(_) and @light == old @light + 1
 
   report = Report.new(@secrets, @queue.waiting)
@@ -235,9 +245,10 @@ fn Game.turn_green(edit self, bet: Bet?) -> List<Event> {
 
   hopefuls = @queue.still_waiting()
   @queue.let_through(report.through)
-  events.append(
-    hopefuls.filter(person => not @queue.is_waiting(person)).map(person => Event.crossed(person))
-  )
+  across = hopefuls.filter(person => not @queue.is_waiting(person))
+  events.append(across.map(person => Event.crossed(person)))
+  prove crossings_in(events) == across
+
   @light += 1
   @phase = if @queue.is_waiting(:you) { :between_lights } else { :over }
   events
@@ -317,8 +328,26 @@ spec fn Game.follows_from(self, events: [Event], earlier: [Bid], before: Queue) 
   }
 }
 
+// A light that has a stake only changes after a call, and at any other everyone keeps their place.
+// Whoever crosses is announced.
+spec fn Game.tells_of_every_move(self, events: [Event], before: Queue) -> Bool {
+  if @phase is :your_turn(_) { return true }
+
+  has_stake = before.waiting > 600 and before.still_waiting().size >= 2
+  (has_stake == any event in events { event is :call(_) }) and every person: Person {
+    (has_stake or @queue.position(person) == before.position(person))
+      and if before.is_waiting(person) and not @queue.is_waiting(person) {
+        crossings_in(events).has(person)
+      }
+  }
+}
+
 spec fn bids_in(events: [Event]) -> [Bid] {
   events.flat_map(event => if event is :bid(bid) { [bid] } else { [] })
+}
+
+spec fn crossings_in(events: [Event]) -> [Person] {
+  events.flat_map(event => if event is :crossed(person) { [person] } else { [] })
 }
 
 spec fn is_still_red(events: [Event]) -> Bool {
