@@ -34,7 +34,7 @@ pub fn Session.respond(edit self, line: Str) -> List<Text> {
   // At your turn, a legal move is made. Any other line leaves the game as it was.
   claim if old @game.phase is :your_turn(bidding) {
     if is_legal(commands.parse(line), bidding) {
-      Game.play returned _
+      Game.play returned _ and has_moved_on(old @game, @game, bidding)
     } else {
       identical(@game, old @game)
     }
@@ -66,6 +66,15 @@ spec fn is_legal(command: Command, bidding: Bidding) -> Bool {
     :raise(step) => 10 <= step <= bidding.waiting - standing
     :call(_) => bidding.bids.size > 0
     else => false
+  }
+}
+
+// The bidding has gone further at the same light, or else the light has changed.
+spec fn has_moved_on(before: Game, after: Game, earlier: Bidding) -> Bool {
+  if after.phase is :your_turn(later) {
+    later.bids.size > earlier.bids.size and after.queue == before.queue
+  } else {
+    after.queue.crossed > before.queue.crossed
   }
 }
 
