@@ -5,7 +5,13 @@
   learned". We take it that a secret lasts until the light changes. The report then says who had
   spotted what, since otherwise there would be nothing to learn a habit from.
 - You start last, and losers slip back. Nobody joins the five thousand, so a loser slips no further
-  than the back of the queue, and whoever is last has no places to lose.
+  than the back of the queue, and whoever is last has no places to lose. So calling from the back is
+  free. A player who ignores every secret, says "utter nonsense" near the back and otherwise raises by
+  10 wins about 28% of games, against 26% for one who makes plain calls by their own secret, and 76%
+  for one who reads hands. Should a loss at the back cost something, such as a debt of places?
+- No mishap comes up twice in a game. So someone who has learned all forty can count them, and in
+  about one game in six can work out a regular's exact secret from their hands at some light. We take
+  that as fair deduction. Drawing from all forty at each light would stop it, but would repeat jokes.
 
 ## Rules that must always hold
 1. Those who have crossed and those still waiting always total five thousand. Nobody shares a place,
@@ -15,6 +21,7 @@
    whoever called it nonsense does.
 4. Winning never costs me a place, and losing never gains me one.
 5. Nobody sees another's secret before the light changes. The regulars don't peek, and nor can I.
+   One person's secret sways another's move only through what's said aloud.
 6. A regular's habits follow what they really know, in the same way at every light of every game.
 7. Every game ends, and a line that is refused or not understood never costs me my turn.
 

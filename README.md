@@ -28,7 +28,8 @@ The proofs cover the game from the command that a line was read as, to the event
 announces. They stop short of the words: reading a line and printing an event are only tested.
 
 - **The queue.** Those who have crossed and those waiting always total five thousand, and no two
-  players share a place. Anyone who is announced as crossing has just crossed.
+  players share a place. At a light with no bet, everyone keeps their place. The players who are
+  announced as crossing are exactly those who have just crossed.
 - **The report.** Its total is the usual flow plus every secret's effect, less any room that went
   unused because the queue ran out. Exactly that many cross. It's at least 120, or all who are left.
 - **Your turn.** A bid is accepted exactly when it raises by 10 or more and is no more than are
@@ -37,15 +38,17 @@ announces. They stop short of the words: reading a line and printing an event ar
 - **The bidding.** There's a stake exactly when more than 600 are waiting, with a regular among them.
   Those who are waiting speak in turn, front first. The regulars only choose legal moves, and don't
   call until you've bid, unless there's no room to raise.
-- **The bet.** A call is on the last bid that was announced, and is always settled. The bidder wins if
-  at least that many cross, and otherwise the caller does.
+- **The bet.** A light that has a stake only changes after a call. That's on the last bid that was
+  announced, and is always settled. The bidder wins if at least that many cross, and otherwise the
+  caller does.
 - **The stake.** It's announced as 20 places times the number of the light. That's what the winner
   gains and the loser loses, or twice that for utter nonsense, as far as the ends of the queue allow,
   and with at most one place more for passing each other. Settling never costs the winner a place or
   gains the loser one, moves nobody else by more than one, and takes nobody over the line or back.
 - **Habits.** Whenever there's a stake, every regular who is waiting shows their hands. These have the
-  habit for that regular's own secret, by whether it's good or bad and large or small, in the same way
-  in every game. The courier's bids on bad news raise by at least 50, or as far as the queue allows.
+  habit for that regular's own secret, if there is one, and no other habit. It goes by whether the news
+  is good or bad and large or small, in the same way in every game. The courier's bids on bad news
+  raise by at least 50, or as far as the queue allows.
 - **Secrets.** However long the bidding, the code that chooses a regular's move is given that
   regular's own secret, and the move is made as it was chosen. The red light shows you your own
   secret. It's the one that the report then uses, and no report goes out while the bidding is open.
@@ -59,12 +62,11 @@ announces. They stop short of the words: reading a line and printing an event ar
   extra line during play. Other tests check that the program prints just what the referee reads.
 - **That a secret leaks in no other way,** such as through the random numbers. Tests swap one secret,
   at the deal and at each of your turns. Swapping yours must change nothing else before the green,
-  and swapping a regular's must change only their hands until they next speak.
-- That every light with a stake ends in a call, that only a bet changes the order of the queue, and
-  that every crossing is announced.
+  and swapping a regular's must change only their hands, until they themselves say something different.
 - That fidgets mean nothing, and that mishaps and small talk aren't repeated.
 - **Skill pays.** In 400 simulated games each, a player who reads hands wins about three in four, one
-  who ignores them about one in four, and one who always calls or always raises about one in seven.
+  who ignores them about one in four, and one who always says plain "nonsense" or always raises about
+  one in seven.
 
 ## What's checked at run time
 That a line is only answered before the game is over, and that the notebook finds each regular's

@@ -59,6 +59,6 @@ test "your own secret alone gives you about one chance in four" {
   expect 15 <= percent_won(:ignores_hands) <= 35
 }
 
-test "no mindless trick beats the regulars" {
+test "always raising, or always making a plain call, seldom wins" {
   expect percent_won(each(Style.always_calls, :always_raises)) <= 20
 }
