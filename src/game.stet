@@ -203,7 +203,15 @@ fn Game.let_regulars_speak(edit self, take bidding: Bidding) -> List<Event> {
 
     move = tactics.choose(regular, @spotted_by(regular.person).effect, bidding, @rng.next())
     bet = speak(edit bidding, move, edit events) catch _ { panic("a regular's moves are legal") }
-    if bet is not none { return events + @turn_green(bet) }
+    if bet is some(made) {
+      // The call comes last, and is on the last bid that was announced.
+      prove every at, event in events {
+        if event is :call(called) { at == events.size - 1 and called == made }
+      }
+
+      prove made.bid == (old bidding.bids + bids_in(events)).last()
+      return events + @turn_green(bet)
+    }
   }
 
   @phase = :your_turn(bidding)
