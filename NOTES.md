@@ -1,17 +1,7 @@
 # Notes
 
 ## Open questions about the spec
-- "Nobody sees another's secret", yet the report "accounts for every cyclist", and habits "can be
-  learned". We take it that a secret lasts until the light changes. The report then says who had
-  spotted what, since otherwise there would be nothing to learn a habit from.
-- You start last, and losers slip back. Nobody joins the five thousand, so a loser slips no further
-  than the back of the queue, and whoever is last has no places to lose. So calling from the back is
-  free. A player who ignores every secret, says "utter nonsense" near the back and otherwise raises by
-  10 wins about 28% of games, against 26% for one who makes plain calls by their own secret, and 76%
-  for one who reads hands. Should a loss at the back cost something, such as a debt of places?
-- No mishap comes up twice in a game. So someone who has learned all forty can count them, and in
-  about one game in six can work out a regular's exact secret from their hands at some light. We take
-  that as fair deduction. Drawing from all forty at each light would stop it, but would repeat jokes.
+None.
 
 ## Rules that must always hold
 1. Those who have crossed and those still waiting always total five thousand. Nobody shares a place,
@@ -19,11 +9,13 @@
 2. The traffic report accounts for every cyclist, and its total is the number who really cross.
 3. A bet is judged fairly: the last bidder wins if at least that many get through, and otherwise
    whoever called it nonsense does.
-4. Winning never costs me a place, and losing never gains me one.
+4. Winning never costs me a place or adds to my debt, and losing never gains me a place.
 5. Nobody sees another's secret before the light changes. The regulars don't peek, and nor can I.
    One person's secret sways another's move only through what's said aloud.
 6. A regular's habits follow what they really know, in the same way at every light of every game.
 7. Every game ends, and a line that is refused or not understood never costs me my turn.
+8. Every place of a lost stake is either slipped or owed, and until someone crosses, what they owe goes
+   down only by what their own wins pay off.
 
 ## Other rules that a player would notice
 - Bidding goes in queue order, front first. The opening bid is at least 10, and no bid may be more
@@ -33,10 +25,22 @@
 - Only the bidder and the caller win or lose. Anyone they pass shifts by one place.
 - A bet is settled as the queue rolls forward, before that green's cyclists cross, so the last bet
   counts. The winner moves first, and is waved no further than the front of the queue.
+- Everyone starts owing nothing. A loser slips no further than the back. If that's by fewer places
+  than the stake, which is doubled after utter nonsense, the difference is added to what they owe.
+  Being passed by the winner counts as a place slipped.
+- A winner first pays off what they owe, as far as the stake goes, and is waved forward by the rest.
+  Places that they can't take at the front lapse.
+- A debt moves nobody by itself, stops nobody crossing, and lapses when its owner crosses. It has no
+  part in the ranking or in the regulars' tactics. The standings show it, as in "owing 19".
+- A bet's outcome gives, in order: anything that the winner paid off, the places that they really
+  gained, the places that the loser slipped, and the loser's whole debt if it grew. The gain is left
+  out if the whole stake went on the debt and there was none.
 - There's no bet when 600 or fewer are waiting, or when all the regulars have crossed.
 - A regular who has crossed takes no more part, and spots nothing. The game ends when you cross, and
   those who cross on the same green are ranked by their order in the queue.
-- No mishap comes up twice until all forty have, and no small talk is repeated.
+- A secret lasts until the light changes. The traffic report then says who had spotted what.
+- No mishap comes up twice until all forty have, and counting them is fair play. No small talk is
+  repeated.
 - News that's worth 60 cyclists or more, either way, has a different habit from smaller news.
 - Between lights, any line but `notes`, `queue`, `help` or `quit` goes on to the next light. The end
   of the input is the same as `quit`.
