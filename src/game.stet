@@ -5,7 +5,7 @@ import ./bidding { Bet, Bid, Bidding, Move, Verdict }
 import ./habits { Hands }
 import ./mishaps { Deck, Mishap }
 import ./people { Person, Regular, as_regular }
-import ./queue { Count, Queue }
+import ./queue { Count, Debt, Queue }
 import ./tactics
 import ./traffic { Report, Secret, Secrets, usual_flow }
 
@@ -15,7 +15,14 @@ pub const stake_step = 20
 // What you can see while the light is red. There's no stake if there's no bet.
 pub data Scene { light: Int, queue: Queue, spotted: Mishap, hands: List<Hands>, stake: Int? }
 
-pub data Settlement { bet: Bet, verdict: Verdict, through: Count, gained: Int, lost: Int }
+pub data Settlement {
+  bet: Bet,
+  verdict: Verdict,
+  through: Count,
+  gained: Int,
+  lost: Int,
+  new_debt: Debt?,  // All that the loser now owes, if that grew.
+}
 
 pub type Event =
   | red(Scene)
@@ -276,7 +283,9 @@ fn settle(edit queue: Queue, bet: Bet, through: Count, stake: Int) -> Settlement
   queue.settle(verdict.winner, verdict.loser, stake * bet.scorn.multiplier)
   gained = before.position(verdict.winner) - queue.position(verdict.winner)
   lost = queue.position(verdict.loser) - before.position(verdict.loser)
-  Settlement { bet, verdict, through, gained, lost }
+  debt = queue.debt(verdict.loser)
+  new_debt = if debt > before.debt(verdict.loser) { some(debt) } else { none }
+  Settlement { bet, verdict, through, gained, lost, new_debt }
 }
 
 // The rest of this file defines the terms that the claims use.
@@ -365,7 +374,7 @@ spec fn is_still_red(events: [Event]) -> Bool {
 // The bet is judged by how many really crossed. The winner gains the stake and the loser loses it,
 // as far as the ends of the queue allow, with one place more at the most for passing each other.
 spec fn is_paid(settlement: Settlement, stake: Int, before: Queue, after: Queue) -> Bool {
-  Settlement { bet, verdict, through, gained, lost } = settlement
+  Settlement { bet, verdict, through, gained, lost, .. } = settlement
   Verdict { winner, loser } = verdict
   places = if bet.scorn is :utter { 2 * stake } else { stake }
   through == after.crossed - before.crossed

@@ -109,7 +109,7 @@ fn report_row(figure: Str, witness: Str, text: Str) -> List<Text> {
 fn places(count: Int) -> Text { count.with_noun("place", "places") }
 
 fn outcome(settlement: Settlement) -> List<Text> {
-  Settlement { bet, verdict, through, gained, lost } = settlement
+  Settlement { bet, verdict, through, gained, lost, new_debt } = settlement
   margin = through - bet.bid.number
   ruling = if margin == 0 {
     "was exactly right, which is considered showing off"
@@ -131,7 +131,12 @@ fn outcome(settlement: Settlement) -> List<Text> {
     "{does(verdict.loser, "slip", "slips")} back {places(lost)}."
   }
 
-  ["The bid of {bet.bid.number.with_commas()} {ruling}.", reward, penalty]
+  var lines: List<Text> = ["The bid of {bet.bid.number.with_commas()} {ruling}.", reward, penalty]
+  if new_debt is some(debt) {
+    lines.push("{does(verdict.loser, "now owe", "now owes")} {places(debt)}.")
+  }
+
+  lines
 }
 
 pub fn standings(queue: Queue) -> List<Text> {
@@ -145,7 +150,9 @@ pub fn standings(queue: Queue) -> List<Text> {
       "crossed {ordinal(queue.position(person))}"
     }
 
-    lines.push("  {person.subject.pad_end(13)}{place}")
+    debt = queue.debt(person)
+    owing = if debt > 0 { ", owing {debt.with_commas()}" } else { "" }
+    lines.push("  {person.subject.pad_end(13)}{place}{owing}")
   }
 
   lines

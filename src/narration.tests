@@ -51,9 +51,9 @@ test "the printed figures add up to the printed total" (secrets: Secrets, waitin
   expect lines.any(line => line.trim().starts_with("= {report.through} "))
 }
 
-fn outcome_of(through: Int, gained: Int, lost: Int) -> List<Text> {
+fn outcome_of(through: Int, gained: Int, lost: Int, new_debt: Int? = none) -> List<Text> {
   bet = Bet { bid: Bid { bidder: :you, number: 600 }, caller: :nurse, scorn: :plain }
-  outcome(Settlement { bet, verdict: bet.judge(through), through, gained, lost })
+  outcome(Settlement { bet, verdict: bet.judge(through), through, gained, lost, new_debt })
 }
 
 test "a bet's outcome says who moved, and how far" {
@@ -68,6 +68,19 @@ test "a bet's outcome says who moved, and how far" {
     "You would slip back, but there is no more back.",
   ]
   expect outcome_of(600, 20, 20)[0].contains("exactly right")
+}
+
+test "a loser whose debt grew is told all that they now owe" {
+  expect outcome_of(612, 20, 19, new_debt: 1).last() == "The nurse now owes 1 place."
+  expect outcome_of(599, 20, 0, new_debt: 1200).last() == "You now owe 1,200 places."
+}
+
+test "the standings show what's owed, until its owner crosses" {
+  var queue = Queue.new()
+  queue.settle(:nurse, :you, 1200)
+  expect standings(queue).last() == "  You          5,000th in the queue, owing 1,200"
+  queue.let_through(5000)
+  expect standings(queue).last() == "  You          crossed 5,000th"
 }
 
 test "the standings count from the line for those who are waiting" {

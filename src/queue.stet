@@ -1,4 +1,4 @@
-// The five thousand cyclists, and where the four who bet are among them.
+// The five thousand cyclists, where the four who bet are among them, and what those four owe.
 import ./people { Person }
 
 pub const cyclists = 5000
@@ -8,10 +8,14 @@ pub type Count = Int where 0 <= it <= cyclists
 // A position among all five thousand, including those who have crossed. The first to cross is 1.
 pub type Position = Int where 1 <= it <= cyclists
 
+// Places that were lost with no room to slip back.
+pub type Debt = Int where it >= 0
+
 pub type Queue {
   pub readonly crossed: Count = 0,
   pub readonly waiting: Count = cyclists,
   positions: [Position; 4] = [5000, 4999, 4998, 4997],  // In the order of Person.
+  debts: [Debt; 4] = [0; 4],                            // In the same order.
 }
   claim @crossed + @waiting == 5000
   // Nobody shares a place.
@@ -24,6 +28,11 @@ pub fn Queue.new() -> Queue { Queue {} }
 pub fn Queue.position(self, person: Person) -> Position { @positions[Int(person)] }
 
 pub fn Queue.is_waiting(self, person: Person) -> Bool { @position(person) > @crossed }
+
+// A debt lapses when its owner crosses.
+pub fn Queue.debt(self, person: Person) -> Debt {
+  if @is_waiting(person) { @debts[Int(person)] } else { 0 }
+}
 
 // All four, from the front to the back.
 pub fn Queue.order(self) -> List<Person> {
@@ -56,7 +65,7 @@ pub fn Queue.let_through(edit self, count: Count) {
 }
 
 // The winner is waved forward by the stake, and then the loser slips back by it. Each stops at the
-// end of the queue.
+// end of the queue, and the loser owes whatever they couldn't slip.
 pub fn Queue.settle(edit self, winner: Person, loser: Person, stake: Count) {
   require winner != loser and @is_waiting(winner) and @is_waiting(loser)
 
@@ -85,6 +94,10 @@ pub fn Queue.settle(edit self, winner: Person, loser: Person, stake: Count) {
       @position(person) == (old self).position(person)
     }
   }
+
+  // This is read first, since being passed by the winner counts as slipping a place.
+  room_behind = cyclists - @position(loser)
+  @debts[Int(loser)] += max(stake - room_behind, 0)
 
   @move(winner, max(@position(winner) - stake, @crossed + 1))
   @move(loser, min(@position(loser) + stake, cyclists))

@@ -11,6 +11,14 @@ test "a winner is waved forward, and a loser slips no further than the back" {
   expect queue.position(:actuary) == 5000
 }
 
+test "a loser owes the places that they couldn't slip, and being passed counts as one" {
+  var queue = Queue.new()
+  queue.settle(:you, :nurse, 20)
+  expect (queue.position(:nurse), queue.debt(:nurse)) == (5000, 19)
+  queue.settle(:courier, :nurse, 40)
+  expect (queue.position(:nurse), queue.debt(:nurse)) == (5000, 59)
+}
+
 test "a winner is waved as far as the line, and no further" {
   var queue = Queue.new()
   queue.let_through(4990)
@@ -26,6 +34,7 @@ type Step = green(Flow) | bet(Person, Person, u8)
 // The model has an entry for every cyclist, which is none for a stranger.
 test "agrees with a row of five thousand cyclists" (steps: List<Step>) {
   var queue = Queue.new(), across = List<Person?>(), row = List<Person?>()
+  var debts = Map<Person, Int>()
   row.grow_by(4996, none)
   for person in [Person.actuary, :courier, :nurse, :you] { row.push(person) }
 
@@ -36,15 +45,20 @@ test "agrees with a row of five thousand cyclists" (steps: List<Step>) {
         queue.let_through(count)
         across.extend(row[..count])
         row.remove_range(0, count)
+        debts.retain((person, _) => row.has(person))
       }
       :bet(winner, loser, stake) => {
         if winner == loser or not row.has(winner) or not row.has(loser) { continue }
         queue.settle(winner, loser, Int(stake))
+        loser_was = row.find(loser) else panic("both are waiting")
         for (person, change) in [(winner, -Int(stake)), (loser, Int(stake))] {
           at = row.find(person) else panic("both are waiting")
           _ = row.remove(at)
           row.insert((at + change).clamp(0, row.size), person)
         }
+
+        slipped = (row.find(loser) else panic("both are waiting")) - loser_was
+        if slipped < stake { debts.get_or_insert(loser, 0) += stake - slipped }
       }
     }
 
@@ -53,6 +67,7 @@ test "agrees with a row of five thousand cyclists" (steps: List<Step>) {
     for person in Person.all {
       expect everyone[queue.position(person) - 1] == person
       expect queue.is_waiting(person) == row.has(person)
+      expect queue.debt(person) == (debts.get(person) else 0)
     }
   }
 }

@@ -58,12 +58,14 @@ type Rarity =
   | exact_bid
   | regular_gone
   | queue_ran_out
+  | debt_lapsed
 
 type Referee {
   screen: Screen,
   actions: Deque<Action>,
   row: List<Player?>,  // All five thousand, with none for a stranger.
   crossed: Int = 0,
+  debts: Map<Player, Int> = Map(),
   light: Int = 0,
   bids: List<Bid> = [],
   hands: Map<Player, List<Text>> = Map(),  // The gestures at this light, until it changes.
@@ -93,6 +95,8 @@ fn Referee.position(self, player: Player) -> Int { 1 + (@row.find(player) else p
 fn Referee.order(self) -> List<Player> { @row.filter_map(cyclist => cyclist) }
 
 fn Referee.players(self) -> List<Player> { @row[@crossed..].filter_map(cyclist => cyclist) }
+
+fn Referee.debt(self, player: Player) -> Int { @debts.get(player) else 0 }
 
 fn Referee.least_bid(self) -> Int { (@bids.last()?.number else 0) + 10 }
 
@@ -321,10 +325,16 @@ fn Referee.read_outcome(edit self, call: Call, through: Int) {
     gained => "{winner.does("are", "is")} waved forward {gained.with_noun("place", "places")}."
   })
 
-  @screen.read(match @position(loser) - loser_was {
+  lost = @position(loser) - loser_was
+  @screen.read(match lost {
     0 => "{loser.subject} would slip back, but there is no more back."
-    lost => "{loser.does("slip", "slips")} back {lost.with_noun("place", "places")}."
+    else => "{loser.does("slip", "slips")} back {lost.with_noun("place", "places")}."
   })
+
+  if lost < stake {
+    @debts[loser] = @debt(loser) + stake - lost
+    @screen.read("{loser.does("now owe", "now owes")} {@debt(loser).with_noun("place")}.")
+  }
 }
 
 fn Referee.move(edit self, player: Player, places: Int) {
@@ -336,6 +346,8 @@ fn Referee.move(edit self, player: Player, places: Int) {
 fn Referee.read_crossings(edit self, through: Int) {
   for player in @row[@crossed..@crossed + through].filter_map(cyclist => cyclist) {
     @screen.read("{player.does("cross", "crosses")} the line.")
+    if @debt(player) > 0 { @rarities.add(:debt_lapsed) }
+    @debts[player] = 0
   }
 
   @crossed += through
@@ -352,6 +364,7 @@ fn Referee.read_standings(edit self) {
         "{player.subject} crossed {nth(position)}"
       }
     )
+    if @debt(player) > 0 { @screen.read(", owing {@debt(player).with_commas()}") }
   }
 }
 
