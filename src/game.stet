@@ -19,6 +19,8 @@ pub data Settlement {
   bet: Bet,
   verdict: Verdict,
   through: Count,
+  stake: Int,  // After any doubling.
+  paid: Int,   // How much of the stake went on the winner's debt.
   gained: Int,
   lost: Int,
   new_debt: Debt?,  // All that the loser now owes, if that grew.
@@ -269,7 +271,7 @@ fn Game.turn_green(edit self, bet: Bet?) -> List<Event> {
   events
 }
 
-fn settle(edit queue: Queue, bet: Bet, through: Count, stake: Int) -> Settlement {
+fn settle(edit queue: Queue, bet: Bet, through: Count, plain_stake: Int) -> Settlement {
   claim result.verdict == bet.judge(through)
   claim result.gained
     == (old queue).position(result.verdict.winner) - queue.position(result.verdict.winner)
@@ -280,12 +282,14 @@ fn settle(edit queue: Queue, bet: Bet, through: Count, stake: Int) -> Settlement
 
   verdict = bet.judge(through)
   before = queue
-  queue.settle(verdict.winner, verdict.loser, stake * bet.scorn.multiplier)
+  stake = plain_stake * bet.scorn.multiplier
+  queue.settle(verdict.winner, verdict.loser, stake)
+  paid = before.debt(verdict.winner) - queue.debt(verdict.winner)
   gained = before.position(verdict.winner) - queue.position(verdict.winner)
   lost = queue.position(verdict.loser) - before.position(verdict.loser)
   debt = queue.debt(verdict.loser)
   new_debt = if debt > before.debt(verdict.loser) { some(debt) } else { none }
-  Settlement { bet, verdict, through, gained, lost, new_debt }
+  Settlement { bet, verdict, through, stake, paid, gained, lost, new_debt }
 }
 
 // The rest of this file defines the terms that the claims use.
@@ -371,10 +375,11 @@ spec fn is_still_red(events: [Event]) -> Bool {
   every event in events { event is :red(_) | :bid(_) }
 }
 
-// The bet is judged by how many really crossed. The winner gains the stake and the loser loses it,
-// as far as the ends of the queue allow, with one place more at the most for passing each other.
+// The bet is judged by how many really crossed. The winner gains what their debt leaves of the
+// stake and the loser loses all of it, as far as the ends of the queue allow, with one place more
+// at the most for passing each other.
 spec fn is_paid(settlement: Settlement, stake: Int, before: Queue, after: Queue) -> Bool {
-  Settlement { bet, verdict, through, gained, lost, .. } = settlement
+  Settlement { bet, verdict, through, paid, gained, lost, .. } = settlement
   Verdict { winner, loser } = verdict
   places = if bet.scorn is :utter { 2 * stake } else { stake }
   through == after.crossed - before.crossed
@@ -382,7 +387,8 @@ spec fn is_paid(settlement: Settlement, stake: Int, before: Queue, after: Queue)
     and loser == (if through >= bet.bid.number { bet.caller } else { bet.bid.bidder })
     and gained == before.position(winner) - after.position(winner)
     and lost == after.position(loser) - before.position(loser)
-    and 0 <= gained - min(places, before.position(winner) - before.crossed - 1) <= 1
+    and paid == min(places, before.debt(winner))
+    and 0 <= gained - min(places - paid, before.position(winner) - before.crossed - 1) <= 1
     and 0 <= lost - min(places, 5000 - before.position(loser)) <= 1
     and spares_others(verdict, before, after)
 }

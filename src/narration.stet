@@ -109,7 +109,7 @@ fn report_row(figure: Str, witness: Str, text: Str) -> List<Text> {
 fn places(count: Int) -> Text { count.with_noun("place", "places") }
 
 fn outcome(settlement: Settlement) -> List<Text> {
-  Settlement { bet, verdict, through, gained, lost, new_debt } = settlement
+  Settlement { bet, verdict, through, stake, paid, gained, lost, new_debt } = settlement
   margin = through - bet.bid.number
   ruling = if margin == 0 {
     "was exactly right, which is considered showing off"
@@ -131,7 +131,13 @@ fn outcome(settlement: Settlement) -> List<Text> {
     "{does(verdict.loser, "slip", "slips")} back {places(lost)}."
   }
 
-  var lines: List<Text> = ["The bid of {bet.bid.number.with_commas()} {ruling}.", reward, penalty]
+  var lines: List<Text> = ["The bid of {bet.bid.number.with_commas()} {ruling}."]
+  if paid > 0 {
+    lines.push("{does(verdict.winner, "pay", "pays")} off {places(paid)}.")
+  }
+
+  if gained > 0 or paid < stake { lines.push(reward) }
+  lines.push(penalty)
   if new_debt is some(debt) {
     lines.push("{does(verdict.loser, "now owe", "now owes")} {places(debt)}.")
   }

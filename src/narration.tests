@@ -51,9 +51,16 @@ test "the printed figures add up to the printed total" (secrets: Secrets, waitin
   expect lines.any(line => line.trim().starts_with("= {report.through} "))
 }
 
-fn outcome_of(through: Int, gained: Int, lost: Int, new_debt: Int? = none) -> List<Text> {
+fn outcome_of(
+  through: Int,
+  gained: Int,
+  lost: Int,
+  paid: Int = 0,
+  new_debt: Int? = none,
+) -> List<Text> {
   bet = Bet { bid: Bid { bidder: :you, number: 600 }, caller: :nurse, scorn: :plain }
-  outcome(Settlement { bet, verdict: bet.judge(through), through, gained, lost, new_debt })
+  verdict = bet.judge(through)
+  outcome(Settlement { bet, verdict, through, stake: 20, paid, gained, lost, new_debt })
 }
 
 test "a bet's outcome says who moved, and how far" {
@@ -68,6 +75,15 @@ test "a bet's outcome says who moved, and how far" {
     "You would slip back, but there is no more back.",
   ]
   expect outcome_of(600, 20, 20)[0].contains("exactly right")
+}
+
+test "a winner's gain is left out only if the whole stake went on their debt and there was none" {
+  slip = "The nurse slips back 20 places."
+  expect outcome_of(612, 0, 20, paid: 20)[1..] == ["You pay off 20 places.", slip]
+  expect outcome_of(612, 1, 20, paid: 20)[1..]
+    == ["You pay off 20 places.", "You are waved forward 1 place.", slip]
+  expect outcome_of(612, 0, 20, paid: 1)[1..]
+    == ["You pay off 1 place.", "You win, but can get no nearer the line.", slip]
 }
 
 test "a loser whose debt grew is told all that they now owe" {

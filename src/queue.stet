@@ -64,16 +64,17 @@ pub fn Queue.let_through(edit self, count: Count) {
   @waiting -= count
 }
 
-// The winner is waved forward by the stake, and then the loser slips back by it. Each stops at the
-// end of the queue, and the loser owes whatever they couldn't slip.
+// The winner pays off what they owe and is waved forward by the rest of the stake. Then the loser
+// slips back by all of it. Each stops at the end of the queue, and the loser owes what's left over.
 pub fn Queue.settle(edit self, winner: Person, loser: Person, stake: Count) {
   require winner != loser and @is_waiting(winner) and @is_waiting(loser)
 
-  claim @position(winner) <= max((old self).position(winner) - stake, @crossed + 1)
+  spec unspent = max(stake - (old self).debt(winner), 0)
+  claim @position(winner) <= max((old self).position(winner) - unspent, @crossed + 1)
   claim @position(loser) >= min((old self).position(loser) + stake, 5000)
 
   // Nobody is moved further than that, except by one place when somebody passes them.
-  claim @position(winner) >= max((old self).position(winner) - stake, @crossed + 1) - 1
+  claim @position(winner) >= max((old self).position(winner) - unspent, @crossed + 1) - 1
   claim @position(loser) <= min((old self).position(loser) + stake, 5000) + 1
   claim every person: Person {
     person == winner
@@ -95,11 +96,14 @@ pub fn Queue.settle(edit self, winner: Person, loser: Person, stake: Count) {
     }
   }
 
-  // This is read first, since being passed by the winner counts as slipping a place.
+  paid = min(stake, @debt(winner))
+  @debts[Int(winner)] -= paid
+
+  // This comes before the winner moves, since being passed counts as slipping a place.
   room_behind = cyclists - @position(loser)
   @debts[Int(loser)] += max(stake - room_behind, 0)
 
-  @move(winner, max(@position(winner) - stake, @crossed + 1))
+  @move(winner, max(@position(winner) - (stake - paid), @crossed + 1))
   @move(loser, min(@position(loser) + stake, cyclists))
 }
 

@@ -19,6 +19,15 @@ test "a loser owes the places that they couldn't slip, and being passed counts a
   expect (queue.position(:nurse), queue.debt(:nurse)) == (5000, 59)
 }
 
+test "a winner pays off what they owe before they're waved forward" {
+  var queue = Queue.new()
+  queue.settle(:nurse, :you, 60)
+  queue.settle(:you, :nurse, 40)
+  expect (queue.position(:you), queue.debt(:you)) == (5000, 20)
+  queue.settle(:you, :nurse, 50)
+  expect (queue.position(:you), queue.debt(:you)) == (4970, 0)
+}
+
 test "a winner is waved as far as the line, and no further" {
   var queue = Queue.new()
   queue.let_through(4990)
@@ -51,7 +60,9 @@ test "agrees with a row of five thousand cyclists" (steps: List<Step>) {
         if winner == loser or not row.has(winner) or not row.has(loser) { continue }
         queue.settle(winner, loser, Int(stake))
         loser_was = row.find(loser) else panic("both are waiting")
-        for (person, change) in [(winner, -Int(stake)), (loser, Int(stake))] {
+        paid = min(Int(stake), debts.get(winner) else 0)
+        debts.get_or_insert(winner, 0) -= paid
+        for (person, change) in [(winner, paid - stake), (loser, Int(stake))] {
           at = row.find(person) else panic("both are waiting")
           _ = row.remove(at)
           row.insert((at + change).clamp(0, row.size), person)

@@ -59,6 +59,8 @@ type Rarity =
   | regular_gone
   | queue_ran_out
   | debt_lapsed
+  | win_all_paid_out
+  | gain_only_from_being_passed
 
 type Referee {
   screen: Screen,
@@ -315,15 +317,28 @@ fn Referee.read_outcome(edit self, call: Call, through: Int) {
   }
 
   (winner, loser) = if through >= number { (bidder, call.caller) } else { (call.caller, bidder) }
+  @read_settlement(winner, loser, @light * if call.is_utter { 40 } else { 20 })
+}
+
+fn Referee.read_settlement(edit self, winner: Player, loser: Player, stake: Int) {
   (winner_was, loser_was) = (@position(winner), @position(loser))
-  stake = @light * if call.is_utter { 40 } else { 20 }
-  @move(winner, -stake)
+  paid = min(@debt(winner), stake)
+  @debts[winner] = @debt(winner) - paid
+  @move(winner, paid - stake)
   @move(loser, stake)
 
-  @screen.read(match winner_was - @position(winner) {
-    0 => "{winner.does("win", "wins")}, but can get no nearer the line."
-    gained => "{winner.does("are", "is")} waved forward {gained.with_noun("place", "places")}."
-  })
+  if paid > 0 {
+    @screen.read("{winner.does("pay", "pays")} off {paid.with_noun("place")}.")
+  }
+
+  match winner_was - @position(winner) {
+    0 if paid == stake => @rarities.add(:win_all_paid_out)
+    0 => @screen.read("{winner.does("win", "wins")}, but can get no nearer the line.")
+    gained => {
+      if paid == stake { @rarities.add(:gain_only_from_being_passed) }
+      @screen.read("{winner.does("are", "is")} waved forward {gained.with_noun("place")}.")
+    }
+  }
 
   lost = @position(loser) - loser_was
   @screen.read(match lost {

@@ -146,6 +146,7 @@ fn help() -> List<Text> {
       + "ahead that changes it. Take turns raising the number until somebody calls it nonsense. "
       + "If at least that many get through, the bidder wins. If not, the caller does. The winner "
       + "is waved forward and the loser slips back, by {stake_step} more places at each light. "
+      + "A loser with no room to slip back owes the rest, and pays it out of later wins. "
       + "Mouths may lie. Watch their hands."
   )
   lines.push("")

@@ -33,6 +33,9 @@ test "the help gives the stake and the least raise, and is shown at the start" {
   shown = flatten(at_your_turn(1).respond("help"))
   expect shown.contains("If at least that many get through, the bidder wins.")
   expect shown.contains("by 20 more places at each light.")
+  expect shown.contains(
+    "A loser with no room to slip back owes the rest, and pays it out of later wins. Mouths may"
+  )
   expect shown.contains("the least allowed, which is 10 ")
   expect flatten(Session.new(1).opening()).contains(shown.cut_text(" > ").0)
 }
