@@ -1,0 +1,110 @@
+// Passages from particular games, word for word.
+import ./session { Session }
+
+// All that's printed in reply to the last of these lines.
+fn last_reply(seed: Int, typed: [Str]) -> Text {
+  var session = Session.new(seed), reply = List<Text>()
+  for line in typed { reply = session.respond(line) }
+  reply.join("\n")
+}
+
+// The outcome of the bet that the last of these lines ends, and the standings after it.
+fn last_outcome(seed: Int, typed: [Str]) -> Text {
+  last_reply(seed, typed)
+    .split_text("\n\n")
+    .list()
+    .filter(paragraph => {
+      paragraph.starts_with("The bid of") or paragraph.contains("have crossed")
+    })
+    .join("\n\n")
+}
+
+test "a loser near the back slips as far as they can, and owes the rest" {
+  expect last_outcome(3, ["", "r"]) == """
+    The bid of 590 was good, with 11 to spare.
+    The courier is waved forward 20 places.
+    The nurse slips back 1 place.
+    The nurse now owes 19 places.
+
+    601 have crossed and 4,399 are waiting.
+      The courier  4,377th in the queue
+      The actuary  4,397th in the queue
+      You          4,398th in the queue
+      The nurse    4,399th in the queue, owing 19
+    """
+}
+
+test "a win pays off a debt, and the rest of it moves you forward" {
+  expect last_outcome(3, ["", "n", "", "u"]) == """
+    The bid of 570 was nonsense, by 79.
+    You pay off 20 places.
+    You are waved forward 60 places.
+    The courier slips back 1 place.
+    The courier now owes 79 places.
+
+    1,092 have crossed and 3,908 are waiting.
+      You          3,848th in the queue
+      The nurse    3,888th in the queue
+      The actuary  3,907th in the queue
+      The courier  3,908th in the queue, owing 79
+    """
+}
+
+test "a win that all goes on a debt still gains the place of a loser who slips past" {
+  expect last_outcome(33, ["", "u", "", "u", "", "n"]) == """
+    The bid of 630 was nonsense, by 64.
+    You pay off 60 places.
+    You are waved forward 1 place.
+    The actuary slips back 1 place.
+    The actuary now owes 59 places.
+
+    1,752 have crossed and 3,248 are waiting.
+      The courier  3,167th in the queue
+      The nurse    3,208th in the queue
+      You          3,247th in the queue, owing 60
+      The actuary  3,248th in the queue, owing 59
+    """
+}
+
+test "a win that all goes on a debt and gains nothing is only told as a payment" {
+  expect last_outcome(39, ["", "u", "", "500", "n", "", "500", "n"]) == """
+    The bid of 590 was good, with 96 to spare.
+    The nurse pays off 60 places.
+    You slip back 60 places.
+
+    1,567 have crossed and 3,433 are waiting.
+      You          3,413th in the queue
+      The actuary  3,431st in the queue
+      The courier  3,432nd in the queue
+      The nurse    3,433rd in the queue, owing 19
+    """
+}
+
+test "debtors cross like anyone else, and what they owed lapses" {
+  typed: List<Str> = ["", "570", "", "680", "", "551", "", "943", "", "u", "", "620", "", "537"]
+  expect last_outcome(108, typed) == """
+    The bid of 640 was nonsense, by 124.
+    The actuary pays off 135 places.
+    The actuary is waved forward 5 places.
+    The courier slips back 1 place.
+    The courier now owes 237 places.
+
+    4,540 have crossed and 460 are waiting.
+      You          79th in the queue
+      The actuary  455th in the queue
+      The nurse    459th in the queue, owing 138
+      The courier  460th in the queue, owing 237
+    """
+  expect last_reply(108, typed + [""]).contains("""
+    You cross the line.
+    The actuary crosses the line.
+    The nurse crosses the line.
+    The courier crosses the line.
+
+    5,000 have crossed and 0 are waiting.
+      You          crossed 4,619th
+      The actuary  crossed 4,995th
+      The nurse    crossed 4,999th
+      The courier  crossed 5,000th
+    """)
+}
