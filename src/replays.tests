@@ -108,3 +108,8 @@ test "debtors cross like anyone else, and what they owed lapses" {
       The courier  crossed 5,000th
     """)
 }
+
+test "\"raise 30\" bids 30 more, and \"raise 9\" is refused as too low" {
+  expect last_reply(3, ["", "raise 9"]).starts_with("You have to say at least 570.\n")
+  expect last_reply(3, ["", "raise 9", "raise 30"]).starts_with("  You: \"590.\"\n")
+}
