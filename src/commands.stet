@@ -68,3 +68,13 @@ test "any number is read as it was typed" (number: u32) {
     expect parse(text) == :bid(number) and parse("+{text}") == :raise(number)
   }
 }
+
+test "every way to write a raise reads its amount alike, even one that's no number" (
+  number: u64,
+  letter: Char,
+) {
+  digits = "{number}"
+  odd = "{number}{letter}0"
+  amount = each(digits, digits.with_commas(), "-{number}", "+{number}", odd)
+  expect parse("{each("raise", "r", " Raise ")} {amount}") == parse("+{amount}")
+}
