@@ -15,7 +15,8 @@ get through. The stake is 20 places at the first light, and 20 more at each one 
 | Type | To |
 |-|-|
 | `620` | bid that at least 620 will make it |
-| `+30`, `raise` or `r` | raise by 30, or by the least allowed, which is 10 |
+| `+30`, `raise 30` or `r 30` | raise by 30 |
+| `raise` or `r` | raise by the least allowed, which is 10 |
 | `nonsense` or `n` | call the last bid |
 | `utter nonsense` or `u` | call it, and double the stake |
 | `notes` | compare what the regulars' hands did with what they turned out to know |

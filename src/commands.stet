@@ -17,6 +17,7 @@ pub fn parse(line: Str) -> Command {
     ["n" | "nonsense" | "call"] => :call(:plain)
     ["u" | "utter"] | ["utter", "nonsense"] => :call(:utter)
     ["r" | "raise"] => :raise(least_raise)
+    ["r" | "raise", word] => :raise(parse_number(word) else return :unknown)
     ["queue"] => :show_queue
     ["notes"] => :show_notes
     ["help" | "?"] => :help
@@ -41,6 +42,8 @@ test parse {
   "+30"                  => :raise(30)
   "r"                    => :raise(10)
   "raise"                => :raise(10)
+  "r 1,000"              => :raise(1000)
+  "raise 30"             => :raise(30)
   "n"                    => :call(:plain)
   "call"                 => :call(:plain)
   "Nonsense!"            => :call(:plain)
