@@ -113,3 +113,12 @@ test "\"raise 30\" bids 30 more, and \"raise 9\" is refused as too low" {
   expect last_reply(3, ["", "raise 9"]).starts_with("You have to say at least 570.\n")
   expect last_reply(3, ["", "raise 9", "raise 30"]).starts_with("  You: \"590.\"\n")
 }
+
+test "with no room to raise, a bid is refused because the next would be more than are left" {
+  earlier: List<Str> = ["646", "423", "480", "678", "481", "655", "697", "726"]
+  typed = earlier.flat_map(bid => ["", bid]) + [each("100", "r 15", "5000")]
+  expect last_reply(8980, typed) == """
+    The next bid would be at least 766, and only 760 are left.
+    > There's no room to raise. Say "nonsense" or "utter nonsense".
+    """
+}
