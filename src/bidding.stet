@@ -60,6 +60,18 @@ pub fn Bidding.play(edit self, move: Move) -> Bet? {
     :call(_) => succeeds == (@bids.size > 0)
   }
 
+  // The reason that's given is true of this move. Too high or too low means that another would do.
+  spec next = ((old @bids).last()?.number else 0) + 10
+  claim if fails Refusal.too_high(most) {
+    move is :bid(number) and most == @waiting and next <= most < number
+  }
+
+  claim if fails Refusal.too_low(least) {
+    move is :bid(number) and least == next and number < least <= @waiting
+  }
+
+  claim if fails Refusal.nothing_to_call { move is :call(_) }
+
   claim if succeeds { (result is none) == (move is :bid(_)) }
   claim if succeeds and move is :bid(number) {
     @bids == old @bids + [Bid { bidder: (old self).turn(), number }]

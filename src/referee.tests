@@ -43,6 +43,7 @@ data Call { caller: Player, is_utter: Bool }
 type Action =
   | raise_least
   | raise_beyond_least(i8)
+  | raise_too_far_to_add
   | bid_short_of_limit(i8)
   | bid(u16)
   | call(is_utter: Bool)
@@ -54,6 +55,7 @@ type Action =
 type Rarity =
   | long_bidding
   | no_room_to_raise
+  | bid_with_no_room
   | call_before_any_bid
   | exact_bid
   | regular_gone
@@ -198,6 +200,7 @@ fn Referee.take_turn(edit self) -> Call? {
   match @actions.pop_front() else last_resort {
     :raise_least => @bid("raise", least)
     :raise_beyond_least(step) => @bid("+{max(10 + Int(step), 0)}", least + max(Int(step), -10))
+    :raise_too_far_to_add => @bid("raise {Int.max_value()}", Int.max_value())
     :bid_short_of_limit(step) => @bid((@waiting() - step).with_commas(), @waiting() - step)
     :bid(number) => @bid("{number}", number)
     :call(is_utter) => return @call(is_utter)
@@ -220,7 +223,11 @@ fn Referee.take_turn(edit self) -> Call? {
 
 fn Referee.bid(edit self, line: Str, number: Int) {
   @screen.type_line(line)
-  if max(number, @least_bid()) > @waiting() {
+  if @least_bid() > @waiting() {
+    @rarities.add(:bid_with_no_room)
+    @screen.read("The next bid would be at least {@least_bid().with_commas()},")
+    @screen.read("and only {@waiting().with_commas()} are left.")
+  } else if number > @waiting() {
     @screen.read("There are only {@waiting().with_commas()} cyclists left. People have counted.")
   } else if number < @least_bid() {
     @screen.read("You have to say at least {@least_bid().with_commas()}.")
@@ -432,6 +439,7 @@ fn patient_action(edit rng: Rng) -> Action {
     5 => :mumble
     6 => :ask_queue
     7 => :ask_notes
+    8 => :raise_too_far_to_add
     else => :raise_least
   }
 }
