@@ -19,7 +19,8 @@ None.
 
 ## Other rules that a player would notice
 - Bidding goes in queue order, front first. The opening bid is at least 10, and no bid may be more
-  than the number waiting. Whoever has no room to raise must call.
+  than the number waiting. Whoever has no room to raise must call, and any bid or raise of yours is
+  then told the least that it could be, and how many are left.
 - The regulars don't call until you've bid at that light, unless there's no room to raise.
 - The regulars are swayed by bids, including your bluffs. They don't read each other's hands.
 - Only the bidder and the caller win or lose. Anyone they pass shifts by one place.

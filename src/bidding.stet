@@ -16,7 +16,11 @@ pub table Scorn | multiplier: Int {
 
 pub type Move = bid(Int) | call(Scorn)
 
-pub type Refusal = too_low(least: Int) | too_high(most: Count) | nothing_to_call
+pub type Refusal =
+  | too_low(least: Int)
+  | too_high(most: Count)
+  | no_room(least: Int, most: Count)
+  | nothing_to_call
 
 pub data Bet { bid: Bid, caller: Person, scorn: Scorn }
 
@@ -52,6 +56,11 @@ pub fn Bidding.least_bid(self) -> Int { (@bids.last()?.number else 0) + least_ra
 
 pub fn Bidding.can_raise(self) -> Bool { @least_bid() <= @waiting }
 
+// Why a bid is refused if it, or even the least that could be made, is more than are waiting.
+pub fn Bidding.out_of_reach(self) -> Refusal {
+  if @can_raise() { :too_high(@waiting) } else { :no_room(@least_bid(), @waiting) }
+}
+
 // Makes a move for the person whose turn it is. A call ends the bidding, and returns the bet.
 pub fn Bidding.play(edit self, move: Move) -> Bet? {
   claim if fails { identical(self, old self) }
@@ -68,6 +77,10 @@ pub fn Bidding.play(edit self, move: Move) -> Bet? {
 
   claim if fails Refusal.too_low(least) {
     move is :bid(number) and least == next and number < least <= @waiting
+  }
+
+  claim if fails Refusal.no_room(least, most) {
+    move is :bid(_) and least == next and most == @waiting and least > most
   }
 
   claim if fails Refusal.nothing_to_call { move is :call(_) }
@@ -88,7 +101,7 @@ pub fn Bidding.play(edit self, move: Move) -> Bet? {
 
   match move {
     :bid(number) => {
-      if number > @waiting or not @can_raise() { fail Refusal.too_high(@waiting) }
+      if number > @waiting or not @can_raise() { fail @out_of_reach() }
       if number < @least_bid() { fail Refusal.too_low(@least_bid()) }
       @bids.push(Bid { bidder: @turn(), number })
       none

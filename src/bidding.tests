@@ -21,7 +21,7 @@ test "a refused move says why" {
 test "with no room left to raise, the only move is to call" {
   var bidding = three_players()
   _ = bidding.play(:bid(695))
-  expect bidding.play(:bid(each(700, 705))) fails :too_high(700)
+  expect bidding.play(:bid(each(100, 700, 705))) fails :no_room(705, 700)
   expect bidding.play(:call(:plain)) is not none
 }
 

@@ -97,7 +97,7 @@ fn Session.advance(edit self, command: Command) -> List<Text> {
   move: Move = match command {
     :bid(number) => :bid(number)
     :raise(step) => :bid(step.checked_add(bidding.bids.last()?.number else 0)
-      else return [explain(:too_high(bidding.waiting))])
+      else return [explain(bidding.out_of_reach())])
     :call(scorn) => :call(scorn)
     else => return ["Nobody caught that over the traffic. Type \"help\" for what you can say."]
   }
@@ -118,6 +118,8 @@ fn explain(refusal: Refusal) -> Text {
   match refusal {
     :too_low(least) => "You have to say at least {least.with_commas()}."
     :too_high(most) => "There are only {most.with_commas()} cyclists left. People have counted."
+    :no_room(least, most) => "The next bid would be at least {least.with_commas()}, and only "
+      + "{most.with_commas()} are left."
     :nothing_to_call => "Nobody has said anything yet, so it can't be nonsense."
   }
 }
