@@ -23,6 +23,8 @@ None.
   then told the least that it could be, and how many are left.
 - The regulars don't call until you've bid at that light, unless there's no room to raise.
 - The regulars are swayed by bids, including your bluffs. They don't read each other's hands.
+- On bad news, when his lunch is out, the courier bids at least 540, and at least 50 above any
+  standing bid, as far as the queue allows.
 - Only the bidder and the caller win or lose. Anyone they pass shifts by one place.
 - A bet is settled as the queue rolls forward, before that green's cyclists cross, so the last bet
   counts. The winner moves first, and is waved no further than the front of the queue.

@@ -49,7 +49,7 @@ announces. They stop short of the words: reading a line and printing an event ar
 - **Habits.** Whenever there's a stake, every regular who is waiting shows their hands. These have the
   habit for that regular's own secret, if there is one, and no other habit. It goes by whether the news
   is good or bad and large or small, in the same way in every game. The courier's bids on bad news
-  raise by at least 50, or as far as the queue allows.
+  are at least 540, and raise by at least 50, or as far as the queue allows.
 - **Secrets.** However long the bidding, the code that chooses a regular's move is given that
   regular's own secret, and the move is made as it was chosen. The red light shows you your own
   secret. It's the one that the report then uses, and no report goes out while the bidding is open.

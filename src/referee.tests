@@ -285,7 +285,10 @@ fn Referee.check_habit(edit self, take note: Note) {
   if shown.any(gesture => gesture.contains("long lunch")) {
     var standing = 0
     for bid in @bids {
-      if bid.bidder is :courier { expect bid.number >= min(standing + 50, @waiting()) }
+      if bid.bidder is :courier {
+        expect bid.number >= min(max(standing + 50, 540), @waiting())
+      }
+
       standing = bid.number
     }
   }

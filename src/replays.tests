@@ -122,3 +122,12 @@ test "with no room to raise, a bid is refused because the next would be more tha
     > There's no room to raise. Say "nonsense" or "utter nonsense".
     """
 }
+
+test "the courier opens boldly when his lunch is out" {
+  reply = last_reply(3, ["", "r", ""])
+  expect reply.contains("unwraps a long lunch")
+  expect reply.contains("""
+    The stake is 40 places. Bidding order: courier, actuary, you, nurse.
+      The courier: "540. Easy."
+    """)
+}

@@ -38,9 +38,10 @@ pub fn choose(regular: Regular, effect: Effect, bidding: Bidding, seed: i128) ->
       or (bidding.bids.last()?.number else 0) + 10 > bidding.waiting
   }
 
-  // With bad news, which is when his lunch is out, the courier's bids are bold.
+  // With bad news, which is when his lunch is out, the courier's bids are bold, even his opening
+  // one. There's always room for 540, since more than 600 are waiting.
   claim if regular is :courier and effect < 0 and result is :bid(number) {
-    number >= min((bidding.bids.last()?.number else 0) + 50, bidding.waiting)
+    number >= 540 and number >= min((bidding.bids.last()?.number else 0) + 50, bidding.waiting)
   }
 
   var rng = random.new(seed)
