@@ -50,6 +50,8 @@ pub type Game {
   }
   // Every green takes at least 120, so there are at most 42 lights.
   claim @light >= 1 and (@phase is :over or @queue.crossed >= 120 * (@light - 1))
+  // So no stake reaches 2,000, and a debt can't overflow.
+  claim every person: Person { @queue.debt(person) <= 2000 * (@light - 1) }
 
 pub fn Game.new(seed: Int) -> Game { Game { rng: random.new(seed) } }
 
@@ -326,6 +328,7 @@ spec fn Game.bears_out(self, event: Event, before: Game) -> Bool {
         == min(600 + @secrets.sum(secret => secret.mishap.effect), before.queue.waiting)
       and @queue.crossed == before.queue.crossed + report.through
     :settled(settlement) => is_paid(settlement, 20 * before.light, before.queue, @queue)
+      and is_owed(settlement, before.queue, @queue)
     :crossed(person) => before.queue.is_waiting(person) and not @queue.is_waiting(person)
     :red(scene) => @secrets.has(Secret { holder: :you, mishap: scene.spotted })
     :bid(_) | :call(_) => true
@@ -349,14 +352,15 @@ spec fn Game.follows_from(self, events: [Event], earlier: [Bid], before: Queue) 
   }
 }
 
-// A light that has a stake only changes after a call, and at any other everyone keeps their place.
-// Whoever crosses is announced.
+// A light that has a stake only changes after a call, and at any other everyone keeps their place,
+// and their debt until they cross. Whoever crosses is announced.
 spec fn Game.tells_of_every_move(self, events: [Event], before: Queue) -> Bool {
   if @phase is :your_turn(_) { return true }
 
   has_stake = before.waiting > 600 and before.still_waiting().size >= 2
   (has_stake == any event in events { event is :call(_) }) and every person: Person {
     (has_stake or @queue.position(person) == before.position(person))
+      and (has_stake or not @queue.is_waiting(person) or @queue.debt(person) == before.debt(person))
       and if before.is_waiting(person) and not @queue.is_waiting(person) {
         crossings_in(events).has(person)
       }
@@ -387,10 +391,31 @@ spec fn is_paid(settlement: Settlement, stake: Int, before: Queue, after: Queue)
     and loser == (if through >= bet.bid.number { bet.caller } else { bet.bid.bidder })
     and gained == before.position(winner) - after.position(winner)
     and lost == after.position(loser) - before.position(loser)
+    and settlement.stake == places
     and paid == min(places, before.debt(winner))
     and 0 <= gained - min(places - paid, before.position(winner) - before.crossed - 1) <= 1
     and 0 <= lost - min(places, 5000 - before.position(loser)) <= 1
     and spares_others(verdict, before, after)
+}
+
+// Whatever the loser didn't slip is added to their debt, and is announced. The winner's goes down
+// by what they paid, and nobody else's changes. Those who cross owe nothing.
+spec fn is_owed(settlement: Settlement, before: Queue, after: Queue) -> Bool {
+  Settlement { verdict, stake, paid, lost, new_debt, .. } = settlement
+  owed = before.debt(verdict.loser) + max(stake - lost, 0)
+  (if new_debt is some(debt) { lost < stake and debt == owed } else { lost >= stake })
+    and every person: Person {
+      after.debt(person)
+        == if not after.is_waiting(person) {
+          0
+        } else if person == verdict.loser {
+          owed
+        } else if person == verdict.winner {
+          before.debt(person) - paid
+        } else {
+          before.debt(person)
+        }
+    }
 }
 
 // Anyone else who was waiting shifts by one place at the most, and stays behind those who had

@@ -23,7 +23,11 @@ pub type Queue {
     every b in 0..4 { a == b or @positions[a] != @positions[b] }
   }
 
-pub fn Queue.new() -> Queue { Queue {} }
+pub fn Queue.new() -> Queue {
+  claim every person: Person { result.debt(person) == 0 }
+
+  Queue {}
+}
 
 pub fn Queue.position(self, person: Person) -> Position { @positions[Int(person)] }
 
@@ -59,6 +63,9 @@ pub fn Queue.let_through(edit self, count: Count) {
 
   claim @crossed == old @crossed + count
   claim @positions == old @positions
+  claim every person: Person {
+    @debt(person) == if @is_waiting(person) { (old self).debt(person) } else { 0 }
+  }
 
   @crossed += count
   @waiting -= count
@@ -82,8 +89,17 @@ pub fn Queue.settle(edit self, winner: Person, loser: Person, stake: Count) {
       or -1 <= @position(person) - (old self).position(person) <= 1
   }
 
-  // Winning never costs a place, and losing never gains one.
+  // Every place of the stake is either slipped or owed. Only the winner's debt goes down.
+  claim @debt(loser) - (old self).debt(loser)
+    == max(stake - (@position(loser) - (old self).position(loser)), 0)
+  claim @debt(winner) == max((old self).debt(winner) - stake, 0)
+  claim every person: Person {
+    person == winner or person == loser or @debt(person) == (old self).debt(person)
+  }
+
+  // Winning never costs a place or adds to a debt, and losing never gains a place.
   claim @position(winner) <= (old self).position(winner)
+  claim @debt(winner) <= (old self).debt(winner)
   claim @position(loser) >= (old self).position(loser)
 
   // A bet takes nobody over the line, and brings nobody back.
