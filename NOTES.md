@@ -1,7 +1,10 @@
 # Notes
 
 ## Open questions about the spec
-None.
+- Debts make a loss at the back cost something, but doubling from there still pays about as well as it
+  did without them. A player who ignores every secret, says "utter nonsense" in the last ten places and
+  otherwise raises by 10 wins 27% of 10,000 games, against 25% for one who makes plain calls by their
+  own secret, and 79% for one who reads hands. Should that trick do worse? We take it that it needn't.
 
 ## Rules that must always hold
 1. Those who have crossed and those still waiting always total five thousand. Nobody shares a place,

@@ -10,7 +10,8 @@ losers slip back, and you win by crossing before all three. A game is about nine
     tmp/main --seed 3    # the same game every time
 
 Take turns raising the number until somebody calls it nonsense. The bidder wins if at least that many
-get through. The stake is 20 places at the first light, and 20 more at each one after it.
+get through. The stake is 20 places at the first light, and 20 more at each one after it. A loser with
+no room to slip back owes the rest, and pays it out of later wins.
 
 | Type | To |
 |-|-|
@@ -35,17 +36,22 @@ announces. They stop short of the words: reading a line and printing an event ar
   unused because the queue ran out. Exactly that many cross. It's at least 120, or all who are left.
 - **Your turn.** A bid is accepted exactly when it raises by 10 or more and is no more than are
   waiting in the queue. A legal move is made as you gave it, "utter" included. Any other line leaves
-  the game as it was.
+  the game as it was. The bidding refuses a bid as too high or too low only if it is and another would
+  do, and otherwise because there's no room to raise. Passing that reason on to you is only tested.
 - **The bidding.** There's a stake exactly when more than 600 are waiting, with a regular among them.
   Those who are waiting speak in turn, front first. The regulars only choose legal moves, and don't
   call until you've bid, unless there's no room to raise.
 - **The bet.** A light that has a stake only changes after a call. That's on the last bid that was
   announced, and is always settled. The bidder wins if at least that many cross, and otherwise the
   caller does.
-- **The stake.** It's announced as 20 places times the number of the light. That's what the winner
-  gains and the loser loses, or twice that for utter nonsense, as far as the ends of the queue allow,
-  and with at most one place more for passing each other. Settling never costs the winner a place or
-  gains the loser one, moves nobody else by more than one, and takes nobody over the line or back.
+- **The stake.** It's announced as 20 places times the number of the light. Utter nonsense doubles
+  it. The loser loses it, and the winner gains what's left of it after paying off their debt, as far as
+  the ends of the queue allow, and with at most one place more for passing each other. Settling never
+  costs the winner a place or gains the loser one, moves nobody else by more than one, and takes nobody
+  over the line or back.
+- **Debts.** Everyone starts owing nothing. Each place of the stake that a loser doesn't slip is added
+  to their debt, and the new total is announced. A winner pays off theirs as far as the stake goes, and
+  it never grows. Nothing else changes a debt until its owner crosses, when it lapses.
 - **Habits.** Whenever there's a stake, every regular who is waiting shows their hands. These have the
   habit for that regular's own secret, if there is one, and no other habit. It goes by whether the news
   is good or bad and large or small, in the same way in every game. The courier's bids on bad news
@@ -59,15 +65,15 @@ announces. They stop short of the words: reading a line and printing an event ar
 ## What's only tested
 - **All that's printed, and reading what you type.** A referee (src/referee.tests) follows hundreds of
   whole games from the screen alone, with its own row of five thousand cyclists. It checks your
-  secret, the gestures, stakes, bids, refusals, reports, places, notebook and ending, and fails on any
-  extra line during play. Other tests check that the program prints just what the referee reads.
+  secret, the gestures, stakes, bids, refusals, reports, places, debts, notebook and ending, and fails
+  on any extra line during play. Other tests check that the program prints just what the referee reads.
 - **That a secret leaks in no other way,** such as through the random numbers. Tests swap one secret,
   at the deal and at each of your turns. Swapping yours must change nothing else before the green,
   and swapping a regular's must change only their hands, until they themselves say something different.
 - That fidgets mean nothing, and that mishaps and small talk aren't repeated.
-- **Skill pays.** In 400 simulated games each, a player who reads hands wins about three in four, one
-  who ignores them about one in four, and one who always says plain "nonsense" or always raises about
-  one in seven.
+- **Skill pays.** In 400 simulated games each, a player who reads hands wins about four in five, one
+  who ignores them about one in four, one who always raises about one in seven, and one who always says
+  plain "nonsense" about one in ten.
 
 ## What's checked at run time
 That a line is only answered before the game is over, and that the notebook finds each regular's
