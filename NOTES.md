@@ -1,10 +1,7 @@
 # Notes
 
 ## Open questions about the spec
-- Debts make a loss at the back cost something, but doubling from there still pays about as well as it
-  did without them. A player who ignores every secret, says "utter nonsense" in the last ten places and
-  otherwise raises by 10 wins 27% of 10,000 games, against 25% for one who makes plain calls by their
-  own secret, and 79% for one who reads hands. Should that trick do worse? We take it that it needn't.
+None.
 
 ## Rules that must always hold
 1. Those who have crossed and those still waiting always total five thousand. Nobody shares a place,
@@ -14,18 +11,22 @@
    whoever called it nonsense does.
 4. Winning never costs me a place or adds to my debt, and losing never gains me a place.
 5. Nobody sees another's secret before the light changes. The regulars don't peek, and nor can I.
-   One person's secret sways another's move only through what's said aloud.
+   One person's secret sways another's move only through what's said aloud and, in a sharp game,
+   through hands that the regulars have seen and learned. While they can't read me, my secret makes no
+   difference to their moves. Reading anyone tells them only good or bad, and large or small.
 6. A regular's habits follow what they really know, in the same way at every light of every game.
 7. Every game ends, and a line that is refused or not understood never costs me my turn.
 8. Every place of a lost stake is either slipped or owed, and until someone crosses, what they owe goes
    down only by what their own wins pay off.
+9. My hands never lie, and are hidden at two lights at most.
+10. Without `--sharp`, every game plays as it did before there was a sharp game.
 
 ## Other rules that a player would notice
 - Bidding goes in queue order, front first. The opening bid is at least 10, and no bid may be more
   than the number waiting. Whoever has no room to raise must call, and any bid or raise of yours is
   then told the least that it could be, and how many are left.
 - The regulars don't call until you've bid at that light, unless there's no room to raise.
-- The regulars are swayed by bids, including your bluffs. They don't read each other's hands.
+- In an ordinary game the regulars read no hands, and are swayed by bids, including your bluffs.
 - On bad news, when his lunch is out, the courier bids at least 540, and at least 50 above any
   standing bid, as far as the queue allows.
 - Only the bidder and the caller win or lose. Anyone they pass shifts by one place.
@@ -38,6 +39,7 @@
   Places that they can't take at the front lapse.
 - A debt moves nobody by itself, stops nobody crossing, and lapses when its owner crosses. It has no
   part in the ranking or in the regulars' tactics. The standings show it, as in "owing 19".
+- Doubling from the back, with no regard to any secret, needn't do worse than honest play.
 - A bet's outcome gives, in order: anything that the winner paid off, the places that they really
   gained, the places that the loser slipped, and the loser's whole debt if it grew. The gain is left
   out if the whole stake went on the debt and there was none.
@@ -50,3 +52,23 @@
 - News that's worth 60 cyclists or more, either way, has a different habit from smaller news.
 - Between lights, any line but `notes`, `queue`, `help` or `quit` goes on to the next light. The end
   of the input is the same as `quit`.
+- After you win an ordinary game, a line just above the replay line suggests `--sharp`. Quitting while
+  you're ahead isn't a win.
+
+### In a sharp game
+- You flex your fingers on good news, twice if it's 60 or more. You squeeze your brakes on bad news,
+  hard if it's 60 or more. At a light with a bet, you're told which you'd do, and whether they know it.
+- Your hands show with your first accepted bid at a light. A call or a refused bid shows nothing.
+- When a light at which they showed turns green, the regulars learn that habit, in both strengths, for
+  the rest of the game. That's announced once for each, after the outcome and before any crossings.
+- The regulars read each other from the first light, even one who shows no habit. They read you once
+  your hands have shown at this light, if they had already learned that habit. Otherwise they guess from
+  your bids, and infer nothing from your pockets or from a gesture that's new to them.
+- They take news that they read as 85 either way if it's large, and otherwise as 33. They add it in full
+  to their estimate, in place of their guess from that person's bids.
+- A call of theirs is "utter" when the bid is more than 30 over their estimate, whether or not they can
+  read you. As in an ordinary game, luck puts that estimate out by up to 15 at each move.
+- `pockets`, at your turn and before your first bid, hides your hands until the light changes. It's still
+  your turn. You may do it twice a game, and it's spent even if you then call.
+- A refusal of `pockets` costs nothing. Its reason is the first that applies: they're already hidden,
+  they've been seen, or you've done it twice. An ordinary game doesn't understand the word.
