@@ -2,7 +2,7 @@
 // events. The secrets are private to this module until they come out in a traffic report.
 import random { Rng }
 import ./bidding { Bet, Bid, Bidding, Move, Verdict }
-import ./habits { Hands }
+import ./habits { Hands, Reading }
 import ./mishaps { Deck, Mishap }
 import ./people { Person, Regular, as_regular }
 import ./queue { Count, Debt, Queue }
@@ -37,6 +37,7 @@ pub type Event =
 pub type Phase = between_lights | your_turn(Bidding) | over
 
 pub type Game {
+  pub readonly is_sharp: Bool,  // Whether the regulars read hands too.
   pub readonly queue: Queue = Queue.new(),
   pub readonly phase: Phase = :between_lights,
   light: Int = 1,  // Between lights, this is the next one.
@@ -53,7 +54,9 @@ pub type Game {
   // So no stake reaches 2,000, and a debt can't overflow.
   claim every person: Person { @queue.debt(person) <= 2000 * (@light - 1) }
 
-pub fn Game.new(seed: Int) -> Game { Game { rng: random.new(seed) } }
+pub fn Game.new(seed: Int, is_sharp: Bool = false) -> Game {
+  Game { is_sharp, rng: random.new(seed) }
+}
 
 // Starts the next light, and plays until it's your turn or the light has changed.
 pub fn Game.next_light(edit self) -> List<Event> {
@@ -184,6 +187,14 @@ fn Game.watch_regulars(edit self, players: [Person]) -> List<Hands> {
     .map(regular => habits.watch(regular, @spotted_by(regular.person).effect, edit @rng))
 }
 
+// What the regulars can read from the hands at this light, or none if they aren't watching.
+fn Game.readings(self) -> List<Reading>? {
+  if not @is_sharp { return none }
+  @secrets
+    .filter(secret => secret.holder is not :you)
+    .map(secret => Reading { person: secret.holder, outlook: habits.outlook(secret.mishap.effect) })
+}
+
 fn Game.let_regulars_speak(edit self, take bidding: Bidding) -> List<Event> {
   proved require is_among(bidding, @queue)
     and are_dealt_to(@secrets, @queue)
@@ -196,23 +207,25 @@ fn Game.let_regulars_speak(edit self, take bidding: Bidding) -> List<Event> {
 
   // The regulars don't peek. Each move is chosen from the speaker's own secret and what has been
   // said aloud, and is then made as it was chosen.
-  claim before tactics.choose(regular, effect, said, _) {
+  claim before tactics.choose(regular, effect, said, _, _) {
     regular.person == said.turn() and any secret in old @secrets {
       secret.holder == regular.person and secret.mishap.effect == effect
     }
   }
 
   claim before Bidding.play(said, move) {
-    last tactics.choose(_, _, heard, _) returned chosen and heard == said and chosen == move
+    last tactics.choose(_, _, heard, _, _) returned chosen and heard == said and chosen == move
   }
 
+  readings = @readings()
   var events = List<Event>()
   while as_regular(bidding.turn()) is some(regular) {
     decreases bidding.waiting - (bidding.bids.last()?.number else 0)
     invariant every event in events { event is :bid(_) }
     invariant bidding.bids == old bidding.bids + bids_in(events)
 
-    move = tactics.choose(regular, @spotted_by(regular.person).effect, bidding, @rng.next())
+    effect = @spotted_by(regular.person).effect
+    move = tactics.choose(regular, effect, bidding, @rng.next(), readings)
     bet = speak(edit bidding, move, edit events) catch _ { panic("a regular's moves are legal") }
     if bet is some(made) {
       // The call comes last, and is on the last bid that was announced.

@@ -88,8 +88,8 @@ test "in any game, you're shown your own secret, and hands that follow the other
 }
 
 // What the regulars say before your turn, if these are the secrets in the order of speaking.
-fn opening_bids(seed: Int, spotted: [Mishap; 4]) -> List<Event> {
-  var game = Game.new(seed)
+fn opening_bids(seed: Int, spotted: [Mishap; 4], is_sharp: Bool = false) -> List<Event> {
+  var game = Game.new(seed, is_sharp)
   players = game.queue.order()
   game.secrets = List.filled_by(4, at => Secret { holder: players[at], mishap: spotted[at] })
   game.let_regulars_speak(Bidding.new(players, 5000))
@@ -118,6 +118,12 @@ test "the nurse answers the courier's bid in the same way, whether or not it was
   }
 
   expect compared >= 10
+}
+
+test "in a sharp game, the actuary opens on what he reads in the others' hands" (seed: Int) {
+  [:bid(high), ..] = opening_bids(seed, [:oil, :nuns, :tailwind, :lace], true) else panic("he bid")
+  [:bid(low), ..] = opening_bids(seed, [:oil, :cello, :geese, :lace], true) else panic("he bid")
+  expect high.number - low.number >= 160
 }
 
 fn is_said_by(person: Person, event: Event) -> Bool {

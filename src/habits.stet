@@ -1,7 +1,7 @@
 // What the regulars do with their hands. A tell never lies, but it's mixed with idle fidgets.
 import random { Rng }
 import ./mishaps { Effect }
-import ./people { Regular }
+import ./people { Person, Regular }
 
 pub table Tell              | text: Str {
   tightens_helmet           | "tightens her helmet"
@@ -16,9 +16,13 @@ pub table Tell              | text: Str {
   refits_right_clip         | "removes and refits his right trouser clip"
 }
 
-type Outlook = dire | poor | fair | splendid
+// All that hands can give away: whether the news is good or bad, and large or small.
+pub type Outlook = dire | poor | fair | splendid
 
-fn outlook(effect: Effect) -> Outlook {
+// What the regulars have read from one person's hands, in a sharp game.
+pub data Reading { person: Person, outlook: Outlook }
+
+pub fn outlook(effect: Effect) -> Outlook {
   if effect <= -60 { return :dire }
   if effect < 0 { return :poor }
   if effect < 60 { :fair } else { :splendid }

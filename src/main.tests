@@ -21,14 +21,15 @@ test "the end of the input ends the game, and a bad option is refused" with scen
 
 test "the program prints all of a session's lines, and then the seed" (seed: Int) with scenarios {
   typed = List.filled_by(200, at => ["raise", "notes", "+30", "utter nonsense"][at % 4])
-  var session = Session.new(seed), lines = session.opening()
+  (is_sharp, flag) = each((false, ""), (true, " --sharp"))
+  var session = Session.new(seed, is_sharp), lines = session.opening()
   for line in typed {
     if not session.is_over() { lines += session.respond(line) }
   }
 
-  expected = lines.join("\n") + "\n(To replay this game, use --seed {seed}.)\n"
+  expected = lines.join("\n") + "\n(To replay this game, use --seed {seed}{flag}.)\n"
   scenarios.run(main, autostart: false, () => {
-    played = run_command("--seed {seed}", input: typed.join("\n"))
+    played = run_command("--seed {seed}{flag}", input: typed.join("\n"))
     expect played.exit_code == 0 and played.stdout == expected
   })
 }

@@ -13,8 +13,8 @@ pub type Session {
   has_quit: Bool = false,
 }
 
-pub fn Session.new(seed: Int) -> Session {
-  Session { game: Game.new(seed), small_talk: SmallTalk.new(seed) }
+pub fn Session.new(seed: Int, is_sharp: Bool = false) -> Session {
+  Session { game: Game.new(seed, is_sharp), small_talk: SmallTalk.new(seed) }
 }
 
 pub fn Session.is_over(self) -> Bool { @has_quit or @game.phase is :over }

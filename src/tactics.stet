@@ -1,6 +1,8 @@
-// How the regulars bid. Each is given only their own news and what has been said aloud.
+// How the regulars bid. Each is given only their own news, what has been said aloud and, in a sharp
+// game, what they've read from people's hands.
 import random
 import ./bidding { Bidding, Move, least_raise }
+import ./habits { Outlook, Reading }
 import ./mishaps { Effect }
 import ./people { Person, Regular }
 import ./traffic { usual_flow }
@@ -15,6 +17,17 @@ table temper(regular: Regular) -> Temper {
   :actuary => Temper { trust: 40, patience: 0, outrage: 100 }
 }
 
+// In a sharp game, this takes the place of each regular's own `outrage`.
+const sharp_outrage = 30
+
+// What the regulars take news to be worth, when they read it from someone's hands.
+table worth(outlook: Outlook) -> Int {
+  :dire     => -85
+  :poor     => -33
+  :fair     => 33
+  :splendid => 85
+}
+
 // Bids below this are so safe that they say nothing, so raises are measured from here.
 const safe_bid = usual_flow - 150
 
@@ -23,7 +36,14 @@ const caution = 40
 
 // This takes a seed, and not the game's generator, because how much is drawn depends on the news.
 // With a shared generator, one regular's secret would sway what the others say.
-pub fn choose(regular: Regular, effect: Effect, bidding: Bidding, seed: i128) -> Move {
+// `readings` is none in an ordinary game.
+pub fn choose(
+  regular: Regular,
+  effect: Effect,
+  bidding: Bidding,
+  seed: i128,
+  readings: List<Reading>? = none,
+) -> Move {
   require bidding.waiting > usual_flow
 
   // A regular only makes moves that the rules allow.
@@ -45,7 +65,7 @@ pub fn choose(regular: Regular, effect: Effect, bidding: Bidding, seed: i128) ->
   }
 
   var rng = random.new(seed)
-  expected = estimate(regular, effect, bidding) + rng.between(-15, 15)
+  expected = estimate(regular, effect, bidding, readings else []) + rng.between(-15, 15)
   standing = bidding.bids.last()?.number else 0
   is_bluffing = regular is :courier and effect < 0
 
@@ -58,7 +78,8 @@ pub fn choose(regular: Regular, effect: Effect, bidding: Bidding, seed: i128) ->
 
     // Waiting for your first bid gives you a say at every light.
     if not bidding.can_raise() or (is_doubtful and has_bid(bidding, :you)) {
-      return :call(if excess > temper(regular).outrage { :utter } else { :plain })
+      outrage = if readings is none { temper(regular).outrage } else { sharp_outrage }
+      return :call(if excess > outrage { :utter } else { :plain })
     }
   }
 
@@ -76,9 +97,18 @@ fn has_bid(bidding: Bidding, person: Person) -> Bool {
   bidding.bids.any(bid => bid.bidder == person)
 }
 
-fn estimate(regular: Regular, effect: Effect, bidding: Bidding) -> Int {
-  others = bidding.players.filter(person => person != regular.person)
-  usual_flow + effect + others.sum(person => hint(bidding, person)) * temper(regular).trust / 100
+// News that's been read counts in full, and takes the place of a guess from that person's bids.
+fn estimate(regular: Regular, effect: Effect, bidding: Bidding, readings: [Reading] = []) -> Int {
+  var known = 0, guessed = 0
+  for person in bidding.players {
+    if person == regular.person { continue }
+    match readings.first_where(reading => reading.person == person) {
+      some(reading) => known += worth(reading.outlook)
+      none => guessed += hint(bidding, person)
+    }
+  }
+
+  usual_flow + effect + known + guessed * temper(regular).trust / 100
 }
 
 // The news that would explain this person's most hopeful bid, if it was honest. Believing this is

@@ -34,3 +34,33 @@ test "nobody calls before you've had a turn" (effect: Effect, seed: Int) {
 test "a regular who can't raise calls" (seed: Int) {
   expect choose(:nurse, 120, after([601], waiting: 605), seed) == :call(:plain)
 }
+
+test "news that's read counts in full, as 85 or 33, whatever that person has bid" {
+  (outlook, news) = each((Outlook.dire, -85), (:poor, -33), (:fair, 33), (:splendid, 85))
+  readings: List<Reading> = [
+    Reading { person: :you, outlook },
+    Reading { person: :nurse, outlook: :dire },  // She knows her own news exactly.
+    Reading { person: :courier, outlook: :fair },
+  ]
+  for bidding in [after([480]), after([580]), after([500, 520, 700, 900])] {
+    expect estimate(:nurse, -70, bidding, readings) == 600 - 70 + news + 33
+  }
+}
+
+test "someone who can't be read is guessed from their bids, as in an ordinary game" {
+  bidding = after([each(480, 530, 580)])
+  readings = [Reading { person: :courier, outlook: :splendid }]
+  expect estimate(:nurse, 10, bidding, readings) == estimate(:nurse, 10, bidding) + 85
+}
+
+test "in a sharp game, all three say \"utter\" at just over 30 past their estimate" (seed: Int) {
+  regular = each(Regular.all)
+  readings: List<Reading> = [Reading { person: :you, outlook: :poor }]
+  var rng = random.new(seed)
+  expected = 600 + 20 - 33 + rng.between(-15, 15)
+  (excess, scorn) = each((30, Move.call(:plain)), (31, :call(:utter)))
+
+  var bidding = Bidding.new([:you, regular.person], 5000)
+  _ = bidding.play(:bid(expected + excess))
+  expect choose(regular, 20, bidding, seed, readings) == scorn
+}
