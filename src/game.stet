@@ -8,12 +8,23 @@ import ./people { Person, Regular, as_regular }
 import ./queue { Count, Debt, Queue }
 import ./tactics
 import ./traffic { Report, Secret, Secrets, usual_flow }
+import ./your_hands { Gesture, YourHands, gesture_for }
 
 // The stake grows by this at each light, so habits are cheap to learn and pay off later.
 pub const stake_step = 20
 
 // What you can see while the light is red. There's no stake if there's no bet.
-pub data Scene { light: Int, queue: Queue, spotted: Mishap, hands: List<Hands>, stake: Int? }
+pub data Scene {
+  light: Int,
+  queue: Queue,
+  spotted: Mishap,
+  hands: List<Hands>,
+  stake: Int?,
+  warning: Warning? = none,  // Only in a sharp game, and only if there's a bet.
+}
+
+// What your hands will do if you bid.
+pub data Warning { gesture: Gesture }
 
 pub data Settlement {
   bet: Bet,
@@ -28,6 +39,7 @@ pub data Settlement {
 
 pub type Event =
   | red(Scene)
+  | shown(Gesture)
   | bid(Bid)
   | call(Bet)
   | green(Report)
@@ -42,6 +54,7 @@ pub type Game {
   pub readonly phase: Phase = :between_lights,
   light: Int = 1,  // Between lights, this is the next one.
   secrets: Secrets = [],
+  your_hands: YourHands = YourHands.new(),
   deck: Deck = Deck.new(),
   rng: Rng,
 }
@@ -95,7 +108,9 @@ pub fn Game.next_light(edit self) -> List<Event> {
   has_bet = players.size >= 2 and @queue.waiting > usual_flow
   hands = if has_bet { @watch_regulars(players) } else { [] }
   stake = if has_bet { some(@stake()) } else { none }
-  scene = Scene { light: @light, queue: @queue, spotted: @spotted_by(:you), hands, stake }
+  spotted = @spotted_by(:you)
+  warning = if has_bet and @is_sharp { some(@warning()) } else { none }
+  scene = Scene { light: @light, queue: @queue, spotted, hands, stake, warning }
 
   sequel = if has_bet {
     @let_regulars_speak(Bidding.new(players, @queue.waiting))
@@ -154,7 +169,10 @@ pub fn Game.play(edit self, move: Move) -> List<Event> {
   var bidding = so_far, events = List<Event>()
   sequel = match speak(edit bidding, move, edit events) {
     some(bet) => @turn_green(bet)
-    none => @let_regulars_speak(bidding)
+    none => {
+      if @show_your_hands() is some(gesture) { events.insert(0, :shown(gesture)) }
+      @let_regulars_speak(bidding)
+    }
   }
 
   events + sequel
@@ -185,6 +203,16 @@ fn Game.watch_regulars(edit self, players: [Person]) -> List<Hands> {
   players
     .filter_map(person => as_regular(person))
     .map(regular => habits.watch(regular, @spotted_by(regular.person).effect, edit @rng))
+}
+
+fn Game.your_gesture(self) -> Gesture { gesture_for(@spotted_by(:you).effect) }
+
+fn Game.warning(self) -> Warning { Warning { gesture: @your_gesture() } }
+
+// Your bid has been accepted. Returns what your hands are seen to do, if anything.
+fn Game.show_your_hands(edit self) -> Gesture? {
+  gesture = @your_gesture()
+  if @is_sharp and @your_hands.show(gesture) { gesture } else { none }
 }
 
 // What the regulars can read from the hands at this light, or none if they aren't watching.
@@ -275,6 +303,8 @@ fn Game.turn_green(edit self, bet: Bet?) -> List<Event> {
     events.push(:settled(settle(edit @queue, made, report.through, @stake())))
   }
 
+  @your_hands.end_light()
+
   hopefuls = @queue.still_waiting()
   @queue.let_through(report.through)
   across = hopefuls.filter(person => not @queue.is_waiting(person))
@@ -344,7 +374,7 @@ spec fn Game.bears_out(self, event: Event, before: Game) -> Bool {
       and is_owed(settlement, before.queue, @queue)
     :crossed(person) => before.queue.is_waiting(person) and not @queue.is_waiting(person)
     :red(scene) => @secrets.has(Secret { holder: :you, mishap: scene.spotted })
-    :bid(_) | :call(_) => true
+    :shown(_) | :bid(_) | :call(_) => true
   }
 }
 
@@ -389,7 +419,7 @@ spec fn crossings_in(events: [Event]) -> [Person] {
 }
 
 spec fn is_still_red(events: [Event]) -> Bool {
-  every event in events { event is :red(_) | :bid(_) }
+  every event in events { event is :red(_) | :shown(_) | :bid(_) }
 }
 
 // The bet is judged by how many really crossed. The winner gains what their debt leaves of the

@@ -11,6 +11,7 @@ const width = 78
 pub fn describe(event: Event) -> List<Text> {
   match event {
     :red(scene) => red_light(scene)
+    :shown(gesture) => ["  You {gesture.text}."]
     :bid(bid) => [bid_line(bid)]
     :call(bet) => [call_line(bet)]
     :green(report) => traffic_report(report)
@@ -47,6 +48,10 @@ fn red_light(scene: Scene) -> List<Text> {
   stake = scene.stake else return lines + paragraph(why_no_bet(scene.queue))
   for hands in scene.hands {
     lines += paragraph("{hands.regular.person.subject} {hands.gestures.join(", then ")}.")
+  }
+
+  if scene.warning is some(warning) {
+    lines.push("If you bid, you will {warning.gesture.text}. They don't know that one yet.")
   }
 
   order = scene.queue.still_waiting().map(person => person.name).join(", ")

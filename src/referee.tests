@@ -28,6 +28,10 @@ table habit(regular: Player, effect: Int) -> Str? {
   :actuary | -59..=-1   => "adjusts his left trouser clip"
   :actuary | 1..=59     => "adjusts his right trouser clip"
   :actuary | 60..=120   => "removes and refits his right trouser clip"
+  :you     | -120..=-60 => "squeeze your brakes hard"
+  :you     | -59..=-1   => "squeeze your brakes"
+  :you     | 1..=59     => "flex your fingers"
+  :you     | 60..=120   => "flex your fingers twice"
   _        | _          => none
 }
 
@@ -66,6 +70,7 @@ type Rarity =
 
 type Referee {
   screen: Screen,
+  is_sharp: Bool,
   actions: Deque<Action>,
   row: List<Player?>,  // All five thousand, with none for a stranger.
   crossed: Int = 0,
@@ -73,6 +78,8 @@ type Referee {
   light: Int = 0,
   bids: List<Bid> = [],
   hands: Map<Player, List<Text>> = Map(),  // The gestures at this light, until it changes.
+  news: Int = 0,                           // Your own, at this light.
+  are_yours_shown: Bool = false,
   notes: List<Note> = [],
   drawn: Set<Mishap> = Set(),
   remarks: Set<Text> = Set(),
@@ -80,13 +87,13 @@ type Referee {
 }
 
 // You take these actions in turn, and after that you open with the least bid or call.
-fn follow_game(seed: Int, actions: [Action]) -> Set<Rarity> {
+fn follow_game(seed: Int, is_sharp: Bool, actions: [Action]) -> Set<Rarity> {
   var row = List<Player?>(), planned = Deque<Action>()
   row.grow_by(4996, none)
   for player in [Player.actuary, :courier, :nurse, :you] { row.push(player) }
   for action in actions { planned.push_back(action) }
 
-  var referee = Referee { screen: Screen.new(seed), actions: planned, row }
+  var referee = Referee { screen: Screen.new(seed, is_sharp), is_sharp, actions: planned, row }
   while referee.players().has(:you) { referee.follow_light() }
   referee.read_ending()
   referee.rarities
@@ -104,6 +111,8 @@ fn Referee.debt(self, player: Player) -> Int { @debts.get(player) else 0 }
 
 fn Referee.least_bid(self) -> Int { (@bids.last()?.number else 0) + 10 }
 
+fn Referee.your_gesture(self) -> Str { habit(:you, @news) else panic("{@news} is no news") }
+
 fn Referee.follow_light(edit self) {
   expect not @screen.has_ended()
   @screen.read("> Press Enter to wait at the red light.")
@@ -113,18 +122,21 @@ fn Referee.follow_light(edit self) {
   @screen.type_line("")
   @light += 1
   @bids.clear()
+  @are_yours_shown = false
   players = @players()
   if players.size < 4 { @rarities.add(:regular_gone) }
 
   @screen.read("--- RED LIGHT {@light} -")
   _ = @screen.read_word()
   @screen.read("The usual flow is 600. You alone have spotted")
-  spotted = @screen.read_until(".")
+  sighting = @screen.read_until("(")
+  figure = @screen.read_until(").")
+  @news = figure.to_int() else panic("{figure} is no figure")
   call = if @read_offer(players) { some(@follow_bidding(players)) } else { none }
 
   (secrets, through) = @read_report(players)
   yours = secrets[:you]
-  expect spotted == "{yours.sighting} ({with_sign(yours.effect)})"
+  expect sighting == yours.sighting and figure == with_sign(yours.effect)
   for regular, gestures in replace(edit @hands, Map()) {
     @check_habit(Note { regular, effect: secrets[regular].effect, gestures })
   }
@@ -152,6 +164,11 @@ fn Referee.read_offer(edit self, players: [Player]) -> Bool {
     @screen.read(regular.subject)
     (first, some(second)) = @screen.read_until(".").cut_text(", then ") else panic("one gesture")
     @hands[regular] = [first, second]
+  }
+
+  if @is_sharp {
+    @screen.read("If you bid, you will {@your_gesture()}.")
+    @screen.read("They don't know that one yet.")
   }
 
   @screen.read("The stake is {20 * @light} places.")
@@ -232,6 +249,11 @@ fn Referee.bid(edit self, line: Str, number: Int) {
   } else if number < @least_bid() {
     @screen.read("You have to say at least {@least_bid().with_commas()}.")
   } else {
+    if @is_sharp and not @are_yours_shown {
+      @screen.read("You {@your_gesture()}.")
+      @are_yours_shown = true
+    }
+
     @screen.read("You: \"{number.with_commas()}.\"")
     @bids.push(Bid { bidder: :you, number })
   }
@@ -428,9 +450,10 @@ fn nth(number: Int) -> Text {
 
 test "whatever you do, the screen shows a game that keeps the rules" (
   seed: Int,
+  is_sharp: Bool,
   actions: List<Action>,
 ) {
-  _ = follow_game(seed, actions)
+  _ = follow_game(seed, is_sharp, actions)
 }
 
 // Mostly the least raise, which makes the bidding last.
@@ -449,10 +472,12 @@ fn patient_action(edit rng: Rng) -> Action {
 
 // Generated lists are short, and seldom last until the end of the queue.
 test "the rules are kept in long games, and in the rare cases that they reach" {
+  is_sharp = each(false, true)
   var rarities = Set<Rarity>()
   for seed in 0..200 {
     var rng = random.new(seed)
-    rarities.add_all(follow_game(seed, List.filled_by(100, _ => patient_action(edit rng))))
+    actions = List.filled_by(100, _ => patient_action(edit rng))
+    rarities.add_all(follow_game(seed, is_sharp, actions))
   }
 
   expect Rarity.all.filter(rarity => not rarities.has(rarity)) == []

@@ -6,8 +6,8 @@ import ./session { Session }
 pub type Screen { session: Session, unread: Text }
 
 // A new game, at the first prompt.
-pub fn Screen.new(seed: Int) -> Screen {
-  session = Session.new(seed)
+pub fn Screen.new(seed: Int, is_sharp: Bool) -> Screen {
+  session = Session.new(seed, is_sharp)
   Screen { session, unread: flatten(session.opening().last_items(1)) }
 }
 

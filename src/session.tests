@@ -62,9 +62,10 @@ test "a raise is counted from the last bid" (seed: Int) {
 
 test "whatever is typed, the game can be finished, and every line fits a terminal" (
   seed: Int,
+  is_sharp: Bool,
   typed: List<Text>,
 ) {
-  var session = Session.new(seed), lines = session.opening()
+  var session = Session.new(seed, is_sharp), lines = session.opening()
   for line in typed + List.filled_by(200, at => ["r", "u"][at % 2]) {
     if not session.is_over() { lines += session.respond(line) }
   }
@@ -74,7 +75,7 @@ test "whatever is typed, the game can be finished, and every line fits a termina
 }
 
 test "nothing you can ask for names another's secret before the light changes" (seed: Int) {
-  var session = Session.new(seed), seen = List<Text>()
+  var session = Session.new(seed, each(false, true)), seen = List<Text>()
   while not session.is_over() {
     for line in ["notes", "queue", "help", "r", "n"] {
       if session.is_over() { break }
