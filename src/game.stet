@@ -8,7 +8,7 @@ import ./people { Person, Regular, as_regular }
 import ./queue { Count, Debt, Queue }
 import ./tactics
 import ./traffic { Report, Secret, Secrets, usual_flow }
-import ./your_hands { Gesture, YourHands, gesture_for }
+import ./your_hands { Gesture, Habit, YourHands, gesture_for }
 
 // The stake grows by this at each light, so habits are cheap to learn and pay off later.
 pub const stake_step = 20
@@ -23,8 +23,8 @@ pub data Scene {
   warning: Warning? = none,  // Only in a sharp game, and only if there's a bet.
 }
 
-// What your hands will do if you bid.
-pub data Warning { gesture: Gesture }
+// What your hands will do if you bid, and whether the regulars have learned what it means.
+pub data Warning { gesture: Gesture, is_known: Bool }
 
 pub data Settlement {
   bet: Bet,
@@ -44,6 +44,7 @@ pub type Event =
   | call(Bet)
   | green(Report)
   | settled(Settlement)
+  | learned(Habit)
   | crossed(Person)
 
 pub type Phase = between_lights | your_turn(Bidding) | over
@@ -207,7 +208,10 @@ fn Game.watch_regulars(edit self, players: [Person]) -> List<Hands> {
 
 fn Game.your_gesture(self) -> Gesture { gesture_for(@spotted_by(:you).effect) }
 
-fn Game.warning(self) -> Warning { Warning { gesture: @your_gesture() } }
+fn Game.warning(self) -> Warning {
+  gesture = @your_gesture()
+  Warning { gesture, is_known: @your_hands.learned.has(gesture.habit) }
+}
 
 // Your bid has been accepted. Returns what your hands are seen to do, if anything.
 fn Game.show_your_hands(edit self) -> Gesture? {
@@ -218,9 +222,18 @@ fn Game.show_your_hands(edit self) -> Gesture? {
 // What the regulars can read from the hands at this light, or none if they aren't watching.
 fn Game.readings(self) -> List<Reading>? {
   if not @is_sharp { return none }
-  @secrets
-    .filter(secret => secret.holder is not :you)
-    .map(secret => Reading { person: secret.holder, outlook: habits.outlook(secret.mishap.effect) })
+  @secrets.filter_map(secret => @read_hands_of(secret))
+}
+
+// The regulars know each other's habits, so they read each other from the first light.
+fn Game.read_hands_of(self, secret: Secret) -> Reading? {
+  outlook = if secret.holder is :you {
+    try @your_hands.reading()
+  } else {
+    habits.outlook(secret.mishap.effect)
+  }
+
+  Reading { person: secret.holder, outlook }
 }
 
 fn Game.let_regulars_speak(edit self, take bidding: Bidding) -> List<Event> {
@@ -303,7 +316,7 @@ fn Game.turn_green(edit self, bet: Bet?) -> List<Event> {
     events.push(:settled(settle(edit @queue, made, report.through, @stake())))
   }
 
-  @your_hands.end_light()
+  if @your_hands.end_light() is some(habit) { events.push(:learned(habit)) }
 
   hopefuls = @queue.still_waiting()
   @queue.let_through(report.through)
@@ -374,7 +387,7 @@ spec fn Game.bears_out(self, event: Event, before: Game) -> Bool {
       and is_owed(settlement, before.queue, @queue)
     :crossed(person) => before.queue.is_waiting(person) and not @queue.is_waiting(person)
     :red(scene) => @secrets.has(Secret { holder: :you, mishap: scene.spotted })
-    :shown(_) | :bid(_) | :call(_) => true
+    :shown(_) | :bid(_) | :call(_) | :learned(_) => true
   }
 }
 

@@ -56,7 +56,7 @@ test "in any game, the reports add up and bets go to whoever was right" (
           expect after.queue == expected
         }
         :crossed(person) => across.push(person)
-        :shown(_) | :bid(_) | :call(_) => {}
+        :shown(_) | :bid(_) | :call(_) | :learned(_) => {}
       }
     }
 

@@ -16,6 +16,7 @@ pub fn describe(event: Event) -> List<Text> {
     :call(bet) => [call_line(bet)]
     :green(report) => traffic_report(report)
     :settled(settlement) => outcome(settlement)
+    :learned(habit) => ["The regulars now know what it means when you {habit.text}."]
     :crossed(person) => ["{does(person, "cross", "crosses")} the line."]
   }
 }
@@ -51,7 +52,8 @@ fn red_light(scene: Scene) -> List<Text> {
   }
 
   if scene.warning is some(warning) {
-    lines.push("If you bid, you will {warning.gesture.text}. They don't know that one yet.")
+    known = if warning.is_known { "They know that one." } else { "They don't know that one yet." }
+    lines.push("If you bid, you will {warning.gesture.text}. {known}")
   }
 
   order = scene.queue.still_waiting().map(person => person.name).join(", ")

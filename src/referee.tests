@@ -80,6 +80,7 @@ type Referee {
   hands: Map<Player, List<Text>> = Map(),  // The gestures at this light, until it changes.
   news: Int = 0,                           // Your own, at this light.
   are_yours_shown: Bool = false,
+  learned: Set<Text> = Set(),
   notes: List<Note> = [],
   drawn: Set<Mishap> = Set(),
   remarks: Set<Text> = Set(),
@@ -113,6 +114,12 @@ fn Referee.least_bid(self) -> Int { (@bids.last()?.number else 0) + 10 }
 
 fn Referee.your_gesture(self) -> Str { habit(:you, @news) else panic("{@news} is no news") }
 
+fn Referee.your_habit(self) -> Str {
+  if @news > 0 { "flex your fingers" } else { "squeeze your brakes" }
+}
+
+fn Referee.is_habit_known(self) -> Bool { @learned.has(@your_habit()) }
+
 fn Referee.follow_light(edit self) {
   expect not @screen.has_ended()
   @screen.read("> Press Enter to wait at the red light.")
@@ -141,7 +148,16 @@ fn Referee.follow_light(edit self) {
     @check_habit(Note { regular, effect: secrets[regular].effect, gestures })
   }
 
-  if call is some(made) { @read_outcome(made, through) }
+  if call is some(made) {
+    if @is_sharp { @check_sharp_call(made, secrets) }
+    @read_outcome(made, through)
+  }
+
+  if @are_yours_shown and not @is_habit_known() {
+    @screen.read("The regulars now know what it means when you {@your_habit()}.")
+    @learned.add(copy @your_habit())
+  }
+
   @read_crossings(through)
   @read_standings()
   @read_small_talk()
@@ -168,7 +184,9 @@ fn Referee.read_offer(edit self, players: [Player]) -> Bool {
 
   if @is_sharp {
     @screen.read("If you bid, you will {@your_gesture()}.")
-    @screen.read("They don't know that one yet.")
+    @screen.read(
+      if @is_habit_known() { "They know that one." } else { "They don't know that one yet." }
+    )
   }
 
   @screen.read("The stake is {20 * @light} places.")
@@ -316,6 +334,20 @@ fn Referee.check_habit(edit self, take note: Note) {
   }
 
   @notes.push(note)
+}
+
+// A regular who can read everyone has an estimate that's known, but for 15 of luck either way.
+fn Referee.check_sharp_call(self, call: Call, secrets: Map<Player, Mishap>) {
+  if call.caller is :you or not (@are_yours_shown and @is_habit_known()) { return }
+  var estimate = 600
+  for player, mishap in secrets {
+    as_read = mishap.effect.sign() * if mishap.effect.abs() >= 60 { 85 } else { 33 }
+    estimate += if player == call.caller { mishap.effect } else { as_read }
+  }
+
+  excess = (@bids.last()?.number else panic("there was nothing to call")) - estimate
+  expect if call.is_utter { excess > 30 - 15 } else { excess <= 30 + 15 }
+  expect excess > -15 or @least_bid() > @waiting()
 }
 
 // The notebook has figures only for lights that have changed.

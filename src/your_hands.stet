@@ -1,12 +1,18 @@
 // Your own hands, in a sharp game. They hold only what the regulars have seen, and never a secret.
-import ./habits
+import ./habits { Outlook }
 import ./mishaps { Effect }
 
-pub table Gesture | text: Str {
-  flex            | "flex your fingers"
-  flex_twice      | "flex your fingers twice"
-  squeeze         | "squeeze your brakes"
-  squeeze_hard    | "squeeze your brakes hard"
+// The regulars learn a habit in both of its strengths at once.
+pub table Habit | text: Str {
+  flexing       | "flex your fingers"
+  squeezing     | "squeeze your brakes"
+}
+
+pub table Gesture | habit: Habit | meaning: Outlook | text: Str {
+  flex            | :flexing     | :fair            | "flex your fingers"
+  flex_twice      | :flexing     | :splendid        | "flex your fingers twice"
+  squeeze         | :squeezing   | :poor            | "squeeze your brakes"
+  squeeze_hard    | :squeezing   | :dire            | "squeeze your brakes hard"
 }
 
 pub fn gesture_for(effect: Effect) -> Gesture {
@@ -22,6 +28,7 @@ pub type Exposure = unseen | shown(Gesture)
 
 pub type YourHands {
   pub readonly exposure: Exposure = :unseen,  // At this light.
+  pub readonly learned: List<Habit> = [],     // From lights that have changed.
 }
 
 pub fn YourHands.new() -> YourHands { YourHands {} }
@@ -33,7 +40,32 @@ pub fn YourHands.show(edit self, gesture: Gesture) -> Bool {
   true
 }
 
-pub fn YourHands.end_light(edit self) { @exposure = :unseen }
+// What the regulars can tell from your hands, if they've seen them and know the habit.
+pub fn YourHands.reading(self) -> Outlook? {
+  :shown(gesture) = @exposure else return none
+  if @learned.has(gesture.habit) { gesture.meaning } else { none }
+}
+
+// The light has turned green. Returns the habit that the regulars learn by it, if it's new to them.
+pub fn YourHands.end_light(edit self) -> Habit? {
+  :shown(gesture) = replace(edit @exposure, :unseen) else return none
+  if @learned.has(gesture.habit) { return none }
+  @learned.push(gesture.habit)
+  gesture.habit
+}
+
+test "a habit can be read from the light after it was first seen, in either strength" {
+  var hands = YourHands.new()
+  expect hands.show(:flex) and hands.reading() is none
+  expect hands.end_light() == :flexing and hands.reading() is none
+
+  expect hands.show(:flex_twice) and hands.reading() == :splendid
+  expect hands.end_light() is none
+
+  expect hands.show(:squeeze_hard) and hands.reading() is none
+  expect hands.end_light() == :squeezing
+  expect hands.show(:squeeze) and hands.reading() == :poor
+}
 
 test gesture_for {
   -120 => :squeeze_hard
