@@ -5,6 +5,7 @@ pub type Command =
   | bid(Int)
   | raise(Int)
   | call(Scorn)
+  | pockets
   | show_queue
   | show_notes
   | help
@@ -18,6 +19,7 @@ pub fn parse(line: Str) -> Command {
     ["u" | "utter"] | ["utter", "nonsense"] => :call(:utter)
     ["r" | "raise"] => :raise(least_raise)
     ["r" | "raise", word] => :raise(parse_number(word) else return :unknown)
+    ["p" | "pockets"] => :pockets
     ["queue"] => :show_queue
     ["notes"] => :show_notes
     ["help" | "?"] => :help
@@ -50,6 +52,8 @@ test parse {
   "utter nonsense"       => :call(:utter)
   "u"                    => :call(:utter)
   "UTTER"                => :call(:utter)
+  "p"                    => :pockets
+  "Pockets!"             => :pockets
   "queue"                => :show_queue
   "notes"                => :show_notes
   "help"                 => :help

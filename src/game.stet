@@ -53,9 +53,9 @@ pub type Game {
   pub readonly is_sharp: Bool,  // Whether the regulars read hands too.
   pub readonly queue: Queue = Queue.new(),
   pub readonly phase: Phase = :between_lights,
+  pub readonly your_hands: YourHands = YourHands.new(),
   light: Int = 1,  // Between lights, this is the next one.
   secrets: Secrets = [],
-  your_hands: YourHands = YourHands.new(),
   deck: Deck = Deck.new(),
   rng: Rng,
 }
@@ -177,6 +177,13 @@ pub fn Game.play(edit self, move: Move) -> List<Event> {
   }
 
   events + sequel
+}
+
+// Hides your hands until the light changes. It's still your turn.
+pub fn Game.pocket_hands(edit self) {
+  require @is_sharp and @phase is :your_turn(_)
+
+  @your_hands.pocket()
 }
 
 fn speak(edit bidding: Bidding, move: Move, edit events: List<Event>) -> Bet? {

@@ -51,6 +51,7 @@ type Action =
   | bid_short_of_limit(i8)
   | bid(u16)
   | call(is_utter: Bool)
+  | pockets
   | mumble
   | ask_queue
   | ask_notes
@@ -67,6 +68,17 @@ type Rarity =
   | debt_lapsed
   | win_all_paid_out
   | gain_only_from_being_passed
+  | pockets_again
+  | pockets_too_late
+  | pockets_used_up
+  | known_habit_hidden
+
+const only_when_sharp: List<Rarity> = [
+  :pockets_again,
+  :pockets_too_late,
+  :pockets_used_up,
+  :known_habit_hidden,
+]
 
 type Referee {
   screen: Screen,
@@ -80,6 +92,7 @@ type Referee {
   hands: Map<Player, List<Text>> = Map(),  // The gestures at this light, until it changes.
   news: Int = 0,                           // Your own, at this light.
   are_yours_shown: Bool = false,
+  pocketed_at: List<Int> = [],  // The lights at which you hid your hands.
   learned: Set<Text> = Set(),
   notes: List<Note> = [],
   drawn: Set<Mishap> = Set(),
@@ -239,6 +252,7 @@ fn Referee.take_turn(edit self) -> Call? {
     :bid_short_of_limit(step) => @bid((@waiting() - step).with_commas(), @waiting() - step)
     :bid(number) => @bid("{number}", number)
     :call(is_utter) => return @call(is_utter)
+    :pockets => @pocket_hands()
     :mumble => {
       @screen.type_line("")
       @screen.read(`Nobody caught that over the traffic. Type "help" for what you can say.`)
@@ -256,6 +270,29 @@ fn Referee.take_turn(edit self) -> Call? {
   none
 }
 
+fn Referee.pocket_hands(edit self) {
+  @screen.type_line("pockets")
+  if not @is_sharp {
+    @screen.read(`Nobody caught that over the traffic. Type "help" for what you can say.`)
+  } else if @pocketed_at.has(@light) {
+    @rarities.add(:pockets_again)
+    @screen.read("Your hands are already in your pockets.")
+  } else if @bids.any(bid => bid.bidder is :you) {
+    @rarities.add(:pockets_too_late)
+    @screen.read("Too late. They have seen your hands.")
+  } else if @pocketed_at.size == 2 {
+    @rarities.add(:pockets_used_up)
+    @screen.read("You have done that twice. Somebody has to hold the bicycle.")
+  } else {
+    if @is_habit_known() { @rarities.add(:known_habit_hidden) }
+    @screen.read("You put your hands in your pockets.")
+    @screen.read(
+      if @pocketed_at.is_empty() { "You can do that once more." } else { "That was the last time." }
+    )
+    @pocketed_at.push(@light)
+  }
+}
+
 fn Referee.bid(edit self, line: Str, number: Int) {
   @screen.type_line(line)
   if @least_bid() > @waiting() {
@@ -267,7 +304,7 @@ fn Referee.bid(edit self, line: Str, number: Int) {
   } else if number < @least_bid() {
     @screen.read("You have to say at least {@least_bid().with_commas()}.")
   } else {
-    if @is_sharp and not @are_yours_shown {
+    if @is_sharp and not @are_yours_shown and not @pocketed_at.has(@light) {
       @screen.read("You {@your_gesture()}.")
       @are_yours_shown = true
     }
@@ -490,7 +527,7 @@ test "whatever you do, the screen shows a game that keeps the rules" (
 
 // Mostly the least raise, which makes the bidding last.
 fn patient_action(edit rng: Rng) -> Action {
-  match rng.below(20) {
+  match rng.below(22) {
     0 | 1 => :call(rng.chance(0.5))
     2 | 3 => :raise_beyond_least(i8(rng.between(-2, 25)))
     4 => :bid_short_of_limit(i8(rng.between(-1, 20)))
@@ -498,6 +535,7 @@ fn patient_action(edit rng: Rng) -> Action {
     6 => :ask_queue
     7 => :ask_notes
     8 => :raise_too_far_to_add
+    9 | 10 => :pockets
     else => :raise_least
   }
 }
@@ -512,5 +550,6 @@ test "the rules are kept in long games, and in the rare cases that they reach" {
     rarities.add_all(follow_game(seed, is_sharp, actions))
   }
 
-  expect Rarity.all.filter(rarity => not rarities.has(rarity)) == []
+  expect Rarity.all.filter(rarity => not rarities.has(rarity))
+    == if is_sharp { [] } else { copy only_when_sharp }
 }

@@ -5,6 +5,7 @@ import ./game { Event, Game, stake_step }
 import ./narration { hanging, paragraph }
 import ./notebook { Notebook }
 import ./small_talk { SmallTalk }
+import ./your_hands { PocketRefusal }
 
 pub type Session {
   game: Game,
@@ -25,7 +26,7 @@ pub fn Session.opening(self) -> List<Text> {
       + "a nurse, a courier and an actuary. They have a way of passing the time, and you would "
       + "like to cross before they do."
   )
-  ["HOW MANY MAKE THE GREEN", ""] + introduction + [""] + help() + @prompt()
+  ["HOW MANY MAKE THE GREEN", ""] + introduction + [""] + help(@game.is_sharp) + @prompt()
 }
 
 pub fn Session.respond(edit self, line: Str) -> List<Text> {
@@ -50,7 +51,7 @@ pub fn Session.respond(edit self, line: Str) -> List<Text> {
 
   reply = match commands.parse(line) {
     :quit => @quit()
-    :help => help()
+    :help => help(@game.is_sharp)
     :show_queue => narration.standings(@game.queue)
     :show_notes => @notebook.page()
     command => @advance(command)
@@ -99,11 +100,19 @@ fn Session.advance(edit self, command: Command) -> List<Text> {
     :raise(step) => :bid(step.checked_add(bidding.bids.last()?.number else 0)
       else return [explain(bidding.out_of_reach())])
     :call(scorn) => :call(scorn)
+    :pockets if @game.is_sharp => return [@pocket_hands()]
     else => return ["Nobody caught that over the traffic. Type \"help\" for what you can say."]
   }
 
   events = @game.play(move) catch refusal { return [explain(refusal)] }
   @tell(events)
+}
+
+fn Session.pocket_hands(edit self) -> Text {
+  @game.pocket_hands() catch refusal { return explain_pockets(refusal) }
+  is_last = @game.your_hands.pockets_left == 0
+  "You put your hands in your pockets. "
+    + if is_last { "That was the last time." } else { "You can do that once more." }
 }
 
 fn Session.tell(edit self, events: [Event]) -> List<Text> {
@@ -124,6 +133,12 @@ fn explain(refusal: Refusal) -> Text {
   }
 }
 
+table explain_pockets(refusal: PocketRefusal) -> Str {
+  :already_hidden => "Your hands are already in your pockets."
+  :already_seen   => "Too late. They have seen your hands."
+  :none_left      => "You have done that twice. Somebody has to hold the bicycle."
+}
+
 fn Session.prompt(self) -> List<Text> {
   if @has_quit { return [] }
   match @game.phase {
@@ -142,7 +157,7 @@ fn your_options(bidding: Bidding) -> Text {
   "> Say {bidding.least_bid().with_commas()} or more, \"nonsense\" or \"utter nonsense\"."
 }
 
-fn help() -> List<Text> {
+fn help(is_sharp: Bool) -> List<Text> {
   var lines = paragraph(
     "Everyone knows how many usually get through a green, but each of you has spotted one thing "
       + "ahead that changes it. Take turns raising the number until somebody calls it nonsense. "
@@ -150,6 +165,7 @@ fn help() -> List<Text> {
       + "is waved forward and the loser slips back, by {stake_step} more places at each light. "
       + "A loser with no room to slip back owes the rest, and pays it out of later wins. "
       + "Mouths may lie. Watch their hands."
+      + if is_sharp { " Today they are watching each other's, and yours." } else { "" }
   )
   lines.push("")
   for (words, meaning) in [
@@ -157,10 +173,12 @@ fn help() -> List<Text> {
     ("+30, raise (r)", "raise by 30, or by the least allowed, which is {least_raise}"),
     ("nonsense (n)", "call the last bid"),
     ("utter nonsense (u)", "call it, and double the stake"),
+    ("pockets (p)", "hide your hands before you bid, at two lights a game"),
     ("notes", "compare what their hands did with what they knew"),
     ("queue", "see where everyone stands"),
     ("help, quit", "read this again, or get off and walk"),
   ] {
+    if words.starts_with("pockets") and not is_sharp { continue }
     lines += hanging("  {words.pad_end(21)}", meaning)
   }
 

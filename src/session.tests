@@ -1,8 +1,8 @@
 import ./mishaps { Mishap }
 
 // The first light, at your first turn. You speak last, so there's a bid to answer.
-fn at_your_turn(seed: Int) -> Session {
-  var session = Session.new(seed)
+fn at_your_turn(seed: Int, is_sharp: Bool = false) -> Session {
+  var session = Session.new(seed, is_sharp)
   _ = session.respond("")
   session
 }
@@ -38,6 +38,24 @@ test "the help gives the stake and the least raise, and is shown at the start" {
   )
   expect shown.contains("the least allowed, which is 10 ")
   expect flatten(Session.new(1).opening()).contains(shown.cut_text(" > ").0)
+}
+
+test "the sharp help says who is watching, and lists pockets above notes" {
+  shown = at_your_turn(1, is_sharp: true).respond("help").join("\n")
+  expect shown.contains("Watch their hands.\nToday they are watching each other's, and yours.\n\n")
+  expect shown.contains(
+    "\n  pockets (p)          hide your hands before you bid, at two lights a game\n  notes "
+  )
+  expect Session.new(1, is_sharp: true).opening().join("\n").contains(shown.cut_text("\n> ").0)
+
+  ordinary = flatten(at_your_turn(1).respond("help"))
+  expect not ordinary.contains("Today") and not ordinary.contains("pockets")
+}
+
+test "between lights, pockets only goes on to the next light" (seed: Int, is_sharp: Bool) {
+  var session = Session.new(seed, is_sharp), untouched = Session.new(seed, is_sharp)
+  expect session.respond(each("pockets", "p")) == untouched.respond("")
+  for line in ["p", "r"] { expect session.respond(line) == untouched.respond(line) }
 }
 
 test "a raise that's too large to add up is refused like any other that's too high" {

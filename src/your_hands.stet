@@ -24,16 +24,28 @@ pub fn gesture_for(effect: Effect) -> Gesture {
   }
 }
 
-pub type Exposure = unseen | shown(Gesture)
+pub type Exposure = unseen | pocketed | shown(Gesture)
+
+pub type PocketRefusal = already_hidden | already_seen | none_left
 
 pub type YourHands {
   pub readonly exposure: Exposure = :unseen,  // At this light.
   pub readonly learned: List<Habit> = [],     // From lights that have changed.
+  pub readonly pockets_left: Int = 2,
 }
 
 pub fn YourHands.new() -> YourHands { YourHands {} }
 
-// You've just bid. Returns whether the gesture is seen, which it is only once at a light.
+// Hides your hands until the light changes.
+pub fn YourHands.pocket(edit self) {
+  if @exposure is :pocketed { fail PocketRefusal.already_hidden }
+  if @exposure is :shown(_) { fail PocketRefusal.already_seen }
+  if @pockets_left == 0 { fail PocketRefusal.none_left }
+  @exposure = :pocketed
+  @pockets_left -= 1
+}
+
+// You've just bid. Returns whether the gesture is seen, which it is at most once at a light.
 pub fn YourHands.show(edit self, gesture: Gesture) -> Bool {
   if @exposure is not :unseen { return false }
   @exposure = :shown(gesture)
@@ -65,6 +77,13 @@ test "a habit can be read from the light after it was first seen, in either stre
   expect hands.show(:squeeze_hard) and hands.reading() is none
   expect hands.end_light() == :squeezing
   expect hands.show(:squeeze) and hands.reading() == :poor
+}
+
+test "pocketed hands aren't seen, read or learned, and come out when the light changes" {
+  var hands = YourHands { learned: [:flexing] }
+  hands.pocket()
+  expect not hands.show(each(Gesture.all)) and hands.reading() is none
+  expect hands.end_light() is none and hands.show(:flex)
 }
 
 test gesture_for {
