@@ -507,7 +507,10 @@ fn Referee.read_ending(edit self) {
     else => "LAST OF FOUR."
   })
 
-  expect not @screen.read_rest().contains(">") and @screen.has_ended()
+  rest = @screen.read_rest()
+  expect not rest.contains(">") and @screen.has_ended()
+  expect rest.ends_with("(They were going easy on you. Try --sharp.)")
+    == (@order()[0] is :you and not @is_sharp)
 }
 
 fn with_sign(number: Int) -> Text { "{if number < 0 { "-" } else { "+" }}{number.abs()}" }

@@ -107,6 +107,8 @@ test "debtors cross like anyone else, and what they owed lapses" {
       The nurse    crossed 4,999th
       The courier  crossed 5,000th
     """)
+  expect last_reply(108, typed + [""])
+    .ends_with("it is all\nyours.\n(They were going easy on you. Try --sharp.)")
 }
 
 test "\"raise 30\" bids 30 more, and \"raise 9\" is refused as too low" {
@@ -130,4 +132,8 @@ test "the courier opens boldly when his lunch is out" {
     The stake is 40 places. Bidding order: courier, actuary, you, nurse.
       The courier: "540. Easy."
     """)
+}
+
+test "quitting while you're ahead isn't a win" {
+  expect last_reply(3, ["", "n", "", "u", "quit"]) == "You get off and walk. It is much quicker."
 }

@@ -144,8 +144,13 @@ fn Session.prompt(self) -> List<Text> {
   match @game.phase {
     :between_lights => ["", "> Press Enter to wait at the red light."]
     :your_turn(bidding) => [your_options(bidding)]
-    :over => [""] + narration.ending(@game.queue)
+    :over => [""] + narration.ending(@game.queue) + @challenge()
   }
+}
+
+fn Session.challenge(self) -> List<Text> {
+  has_won = @game.queue.order()[0] is :you
+  if has_won and not @game.is_sharp { ["(They were going easy on you. Try --sharp.)"] } else { [] }
 }
 
 fn your_options(bidding: Bidding) -> Text {

@@ -8,4 +8,7 @@ awk 'BEGIN {
 }' > moves
 
 for seed in $(seq 1 200); do "$PROGRAM" --seed "$seed" < moves; done > games
-test "$(cksum < games)" = "3594937960 3892697"
+
+# The line that suggests --sharp is all that's new, and there's one for each win.
+test "$(grep -c 'Try --sharp' games)" = "$(grep -c '^YOU WIN' games)"
+test "$(grep -Fvx '(They were going easy on you. Try --sharp.)' games | cksum)" = "3594937960 3892697"
