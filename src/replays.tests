@@ -137,3 +137,12 @@ test "the courier opens boldly when his lunch is out" {
 test "quitting while you're ahead isn't a win" {
   expect last_reply(3, ["", "n", "", "u", "quit"]) == "You get off and walk. It is much quicker."
 }
+
+test "an ordinary game doesn't understand pockets, and second place earns no challenge" {
+  expect last_reply(201, ["", each("pockets", "p")]).starts_with("Nobody caught that")
+  typed: List<Str> = ["", "pockets", "p", "u", "", "u", "", "u", "", "u", "", "u", "", "u", "", "u"]
+  expect last_reply(201, typed + ["", ""]).ends_with("""
+    SECOND OF FOUR. Only the courier crossed before you, and is being gracious
+    about it, at length.
+    """)
+}
