@@ -37,8 +37,8 @@ fn choose(style: Style, scene: Scene, bidding: Bidding) -> Move {
   }
 }
 
-fn crosses_first(style: Style, seed: Int) -> Bool {
-  var game = Game.new(seed)
+fn crosses_first(style: Style, seed: Int, is_sharp: Bool) -> Bool {
+  var game = Game.new(seed, is_sharp)
   while game.phase is not :over {
     [:red(scene), ..] = game.next_light() else panic("a light starts red")
     while game.phase is :your_turn(bidding) { _ = game.play(choose(style, scene, bidding)) }
@@ -47,8 +47,8 @@ fn crosses_first(style: Style, seed: Int) -> Bool {
   game.queue.order()[0] == :you
 }
 
-fn percent_won(style: Style) -> Int {
-  List.filled_by(400, seed => crosses_first(style, seed)).count(has_won => has_won) / 4
+fn percent_won(style: Style, is_sharp: Bool = false) -> Int {
+  List.filled_by(400, seed => crosses_first(style, seed, is_sharp)).count(has_won => has_won) / 4
 }
 
 test "learning the habits wins most games, though not all" {
@@ -61,4 +61,9 @@ test "your own secret alone gives you about one chance in four" {
 
 test "always raising, or always making a plain call, seldom wins" {
   expect percent_won(each(Style.always_calls, :always_raises)) <= 20
+}
+
+test "a sharp game is much harder, but reading hands still pays" {
+  expect 25 <= percent_won(:reads_hands, is_sharp: true) <= 50
+  expect percent_won(each(Style.always_calls, :always_raises, :ignores_hands), is_sharp: true) <= 10
 }

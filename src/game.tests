@@ -3,8 +3,8 @@ import ./bidding { Scorn }
 type Step = raise(u8) | bid(Int) | call(Scorn)
 
 // Plays these steps, and then calls or bids the least until the game ends.
-fn play_out(seed: Int, steps: [Step], check: fn(Game, Game, [Event])) {
-  var game = Game.new(seed), turns = 0
+fn play_out(seed: Int, is_sharp: Bool, steps: [Step], check: fn(Game, Game, [Event])) {
+  var game = Game.new(seed, is_sharp), turns = 0
   while game.phase is not :over {
     before = game
     var events = List<Event>()
@@ -31,10 +31,11 @@ fn play_out(seed: Int, steps: [Step], check: fn(Game, Game, [Event])) {
 
 test "in any game, the reports add up and bets go to whoever was right" (
   seed: Int,
+  is_sharp: Bool,
   steps: List<Step>,
 ) {
   var crossed = 0, through = 0, light = 0, across = List<Person>()
-  play_out(seed, steps, (before, after, events) => {
+  play_out(seed, is_sharp, steps, (before, after, events) => {
     for event in events {
       match event {
         :red(scene) => light = scene.light
@@ -67,10 +68,11 @@ test "in any game, the reports add up and bets go to whoever was right" (
 
 test "in any game, you're shown your own secret, and hands that follow the others'" (
   seed: Int,
+  is_sharp: Bool,
   steps: List<Step>,
 ) {
   var scene: Scene? = none
-  play_out(seed, steps, (_, _, events) => {
+  play_out(seed, is_sharp, steps, (_, _, events) => {
     for event in events {
       if event is :red(shown) { scene = shown }
       :green(report) = event else continue
@@ -155,7 +157,7 @@ fn least_move(bidding: Bidding) -> Move {
 // Returns the most bids that had been made at any of your turns.
 fn swap_secrets_at_every_turn(seed: Int, steps: [Step]) -> Int {
   var most_bids = 0
-  play_out(seed, steps, (game, _, _) => {
+  play_out(seed, false, steps, (game, _, _) => {
     :your_turn(bidding) = game.phase else return
     most_bids = max(most_bids, bidding.bids.size)
     move = least_move(bidding)
@@ -185,16 +187,27 @@ test "secrets are still kept when the bidding is long" {
 }
 
 // Plays the next light with these secrets, in the order of speaking, while you raise by the least.
-// It leaves out what may depend on this person's secret: their hands, or the sight that you're
-// shown.
-fn light_apart_from(person: Person, take game: Game, spotted: [Mishap]) -> List<Event> {
+// It leaves out what may depend on this person's secret: their hands, and the sight that you're
+// shown if it's yours.
+fn light_apart_from(
+  person: Person,
+  take game: Game,
+  spotted: [Mishap],
+  is_hiding: Bool = false,
+) -> List<Event> {
   game.deck = Deck.new(spotted.reversed())
   var events = game.next_light()
+  if is_hiding and game.phase is :your_turn(_) { game.pocket_hands() }
   while game.phase is :your_turn(bidding) { events += game.play(least_move(bidding)) }
 
   :red(scene) = edit events[0] else panic("a light starts red")
   scene.hands.retain(hands => hands.regular.person != person)
-  if person is :you { scene.spotted = :lace }
+  if person is :you {
+    scene.spotted = :lace
+    scene.warning = none
+    events.retain(event => event is not :shown(_))
+  }
+
   events
 }
 
@@ -204,7 +217,7 @@ test "from the deal onward, a secret changes only what its holder sees, does and
   spotted: [Mishap; 4],
   other: Mishap,
 ) {
-  play_out(seed, steps, (game, _, _) => {
+  play_out(seed, false, steps, (game, _, _) => {
     if game.phase is not :between_lights { return }
     for at, person in game.queue.still_waiting() {
       var swapped = spotted
@@ -229,6 +242,59 @@ test "a secret is still kept after its holder has spoken, whatever it's swapped 
       swapped[at] = other
       expect_secret_kept(person, told, light_apart_from(person, game, swapped))
     }
+  }
+}
+
+fn look_alike(one: Mishap, other: Mishap) -> Bool {
+  (one.effect > 0) == (other.effect > 0) and (one.effect.abs() >= 60) == (other.effect.abs() >= 60)
+}
+
+// Calls `check` before each light of a sharp game, with secrets to deal there. It also says whether
+// the regulars have yet seen your hands on good news, and on bad.
+fn before_sharp_lights(seed: Int, check: fn(Game, [Mishap], Set<Bool>)) {
+  var rng = random.new(seed), seen = Set<Bool>(), is_good = false
+  least_raises = List.filled(100, Step.raise(0))
+  play_out(seed, true, least_raises, (game, _, events) => {
+    if game.phase is :between_lights { check(game, rng.sample(Mishap.all, 4), seen) }
+    for event in events {
+      if event is :red(scene) { is_good = scene.spotted.effect > 0 }
+      if event is :bid(bid) and bid.bidder is :you { seen.add(is_good) }
+    }
+  })
+}
+
+test "while the regulars can't read you, your secret makes no difference to their moves" {
+  is_hiding = each(false, true)
+  var compared = 0
+  for seed in 0..30 {
+    before_sharp_lights(seed, (game, spotted, seen) => {
+      at = game.queue.still_waiting().find(:you) else panic("you're waiting")
+      var plays = List<List<Event>>()
+      for yours in Mishap.all.filter(mishap => is_hiding or not seen.has(mishap.effect > 0)) {
+        var swapped = copy spotted
+        swapped[at] = yours
+        plays.push(light_apart_from(:you, game, swapped, is_hiding))
+        expect_secret_kept(:you, plays[0], plays[plays.size - 1])
+        compared += 1
+      }
+    })
+  }
+
+  expect compared >= 1000
+}
+
+test "reading anyone tells the regulars only good or bad, and large or small" {
+  for seed in 0..30 {
+    before_sharp_lights(seed, (game, spotted, _) => {
+      for at, person in game.queue.still_waiting() {
+        told = light_apart_from(person, game, spotted)
+        for other in Mishap.all.filter(mishap => look_alike(mishap, spotted[at])) {
+          var swapped = copy spotted
+          swapped[at] = other
+          expect_secret_kept(person, told, light_apart_from(person, game, swapped))
+        }
+      }
+    })
   }
 }
 
