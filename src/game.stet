@@ -156,11 +156,13 @@ pub fn Game.play(edit self, move: Move) -> List<Event> {
 
   claim if succeeds { @tells_of_every_move(result, old @queue) }
 
-  // Your move is made as you gave it.
+  // Your move is made as you gave it. Only your hands may come before it.
+  spec do_hands_show = old @is_sharp and move is :bid(_) and old @your_hands.exposure is :unseen
   claim if succeeds {
     match move {
-      :bid(number) =>
-        result.first() is some(:bid(bid)) and bid.bidder == :you and bid.number == number
+      :bid(number) => result.get(if do_hands_show { 1 } else { 0 }) is some(:bid(bid))
+        and bid.bidder == :you
+        and bid.number == number
       :call(scorn) =>
         result.first() is some(:call(bet)) and bet.caller == :you and bet.scorn == scorn
     }
@@ -182,6 +184,9 @@ pub fn Game.play(edit self, move: Move) -> List<Event> {
 // Hides your hands until the light changes. It's still your turn.
 pub fn Game.pocket_hands(edit self) {
   require @is_sharp and @phase is :your_turn(_)
+
+  claim @is_same_but_for_hands(old self)
+  claim if fails { identical(self, old self) }
 
   @your_hands.pocket()
 }
@@ -358,6 +363,10 @@ fn settle(edit queue: Queue, bet: Bet, through: Count, plain_stake: Int) -> Sett
 }
 
 // The rest of this file defines the terms that the claims use.
+
+pub spec fn Game.is_same_but_for_hands(self, other: Game) -> Bool {
+  identical(self, Game { ..other, your_hands: @your_hands })
+}
 
 // The bidding is between those who are waiting, and can go as high as the queue is long.
 spec fn is_among(bidding: Bidding, queue: Queue) -> Bool {

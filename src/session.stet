@@ -32,10 +32,13 @@ pub fn Session.opening(self) -> List<Text> {
 pub fn Session.respond(edit self, line: Str) -> List<Text> {
   require not @is_over()
 
-  // At your turn, a legal move is made. Any other line leaves the game as it was.
+  // At your turn, a legal move is made. Any other line leaves the game as it was, except that
+  // pockets may hide your hands in a sharp game.
   claim if old @game.phase is :your_turn(bidding) {
     if is_legal(commands.parse(line), bidding) {
       Game.play returned _ and has_moved_on(old @game, @game, bidding)
+    } else if commands.parse(line) is :pockets and old @game.is_sharp {
+      Game.pocket_hands called and @game.is_same_but_for_hands(old @game)
     } else {
       identical(@game, old @game)
     }
@@ -46,6 +49,8 @@ pub fn Session.respond(edit self, line: Str) -> List<Text> {
   claim before Game.play(game, move) {
     game.phase is :your_turn(bidding) and means(commands.parse(line), move, bidding)
   }
+
+  claim before Game.pocket_hands(_) { commands.parse(line) is :pockets }
 
   claim @has_quit == (commands.parse(line) is :quit)
 
