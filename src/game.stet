@@ -8,7 +8,7 @@ import ./people { Person, Regular, as_regular }
 import ./queue { Count, Debt, Queue }
 import ./tactics
 import ./traffic { Report, Secret, Secrets, usual_flow }
-import ./your_hands { Gesture, Habit, YourHands, gesture_for }
+import ./your_hands { Exposure, Gesture, Habit, PocketRefusal, YourHands, gesture_for }
 
 // The stake grows by this at each light, so habits are cheap to learn and pay off later.
 pub const stake_step = 20
@@ -67,8 +67,18 @@ pub type Game {
   claim @light >= 1 and (@phase is :over or @queue.crossed >= 120 * (@light - 1))
   // So no stake reaches 2,000, and a debt can't overflow.
   claim every person: Person { @queue.debt(person) <= 2000 * (@light - 1) }
+  // Your hands never lie. They're only seen or hidden during the bidding of a sharp game.
+  claim if @your_hands.exposure is :shown(gesture) { @is_your_gesture(gesture) }
+  claim @your_hands.exposure is :unseen or (@is_sharp and @phase is :your_turn(_))
+  // In a sharp game, you can't have bid without showing them or pocketing them.
+  claim if @is_sharp and @phase is :your_turn(bidding) and @your_hands.exposure is :unseen {
+    every bid in bidding.bids { bid.bidder != :you }
+  }
 
 pub fn Game.new(seed: Int, is_sharp: Bool = false) -> Game {
+  claim result.is_sharp == is_sharp
+  claim result.your_hands.pockets_left == 2 and result.your_hands.learned.is_empty()
+
   Game { is_sharp, rng: random.new(seed) }
 }
 
@@ -97,6 +107,13 @@ pub fn Game.next_light(edit self) -> List<Event> {
   claim every event in result { @bears_out(event, old self) }
   claim @follows_from(result, [], old @queue)
   claim @tells_of_every_move(result, old @queue)
+  claim @keeps_track_of_hands(result, :unseen, old self) and shows_nothing(result)
+  claim result.first() is some(:red(scene))
+    and (scene.warning is not none) == (@is_sharp and scene.stake is not none)
+    and if scene.warning is some(warning) {
+      @is_your_gesture(warning.gesture)
+        and warning.is_known == (old @your_hands).learned.has(warning.gesture.habit)
+    }
 
   players = @queue.still_waiting()
   @secrets = players.map(holder => Secret { holder, mishap: @deck.draw(edit @rng) })
@@ -168,6 +185,17 @@ pub fn Game.play(edit self, move: Move) -> List<Event> {
     }
   }
 
+  // Your hands show once, with your first bid that's accepted, unless they're in your pockets.
+  claim if succeeds {
+    if do_hands_show {
+      result.first() is some(:shown(gesture))
+        and shows_nothing(result[1..])
+        and @keeps_track_of_hands(result, :shown(gesture), old self)
+    } else {
+      shows_nothing(result) and @keeps_track_of_hands(result, old @your_hands.exposure, old self)
+    }
+  }
+
   :your_turn(so_far) = @phase else panic("it's your turn")
   var bidding = so_far, events = List<Event>()
   sequel = match speak(edit bidding, move, edit events) {
@@ -187,6 +215,20 @@ pub fn Game.pocket_hands(edit self) {
 
   claim @is_same_but_for_hands(old self)
   claim if fails { identical(self, old self) }
+  claim never panics
+
+  // This alone hides them, and each time uses up one of the two.
+  spec hands = old @your_hands
+  claim succeeds == (hands.exposure is :unseen and hands.pockets_left > 0)
+  claim if succeeds {
+    @your_hands.exposure is :pocketed
+      and @your_hands.pockets_left == hands.pockets_left - 1
+      and @your_hands.learned == hands.learned
+  }
+
+  claim if fails PocketRefusal.already_hidden { hands.exposure is :pocketed }
+  claim if fails PocketRefusal.already_seen { hands.exposure is :shown(_) }
+  claim if fails PocketRefusal.none_left { hands.exposure is :unseen }
 
   @your_hands.pocket()
 }
@@ -227,6 +269,8 @@ fn Game.warning(self) -> Warning {
 
 // Your bid has been accepted. Returns what your hands are seen to do, if anything.
 fn Game.show_your_hands(edit self) -> Gesture? {
+  proved require @phase is :your_turn(_)
+
   gesture = @your_gesture()
   if @is_sharp and @your_hands.show(gesture) { gesture } else { none }
 }
@@ -252,11 +296,15 @@ fn Game.let_regulars_speak(edit self, take bidding: Bidding) -> List<Event> {
   proved require is_among(bidding, @queue)
     and are_dealt_to(@secrets, @queue)
     and @phase is not :over
+  proved require if @is_sharp and @your_hands.exposure is :unseen {
+    every bid in bidding.bids { bid.bidder != :you }
+  }
 
   claim @light == old @light + if @phase is :your_turn(_) { 0 } else { 1 }
   claim every event in result { @bears_out(event, old self) }
   claim @follows_from(result, old bidding.bids, old @queue)
   claim @tells_of_every_move(result, old @queue)
+  claim @keeps_track_of_hands(result, old @your_hands.exposure, old self) and shows_nothing(result)
 
   // The regulars don't peek. Each move is chosen from the speaker's own secret and what has been
   // said aloud, and is then made as it was chosen.
@@ -321,6 +369,7 @@ fn Game.turn_green(edit self, bet: Bet?) -> List<Event> {
   }
 
   claim @phase is not :your_turn(_) and @light == old @light + 1
+  claim @keeps_track_of_hands(result, old @your_hands.exposure, old self) and shows_nothing(result)
 
   report = Report.new(@secrets, @queue.waiting)
   var events: List<Event> = [:green(report)]
@@ -392,6 +441,31 @@ spec fn Game.are_true_hands(self, shown: [Hands], players: [Person]) -> Bool {
     }
 }
 
+spec fn Game.is_your_gesture(self, gesture: Gesture) -> Bool {
+  any secret in @secrets {
+    secret.holder == :you and gesture.gives_away(secret.mishap.effect)
+  }
+}
+
+// Your hands stay as `exposure` until the light changes. Then the regulars learn the habit that
+// showed, if any, and it's announced if it's new. They forget nothing, and no pocket is given back.
+spec fn Game.keeps_track_of_hands(self, events: [Event], exposure: Exposure, before: Game) -> Bool {
+  known = before.your_hands.learned
+  @is_sharp == before.is_sharp
+    and @your_hands.pockets_left == before.your_hands.pockets_left
+    and if @phase is :your_turn(_) {
+      @your_hands.exposure == exposure and @your_hands.learned == known
+    } else if exposure is :shown(gesture) and not known.has(gesture.habit) {
+      @your_hands.learned == known + [gesture.habit] and events.has(:learned(gesture.habit))
+    } else {
+      @your_hands.learned == known
+    }
+}
+
+spec fn shows_nothing(events: [Event]) -> Bool {
+  every event in events { event is not :shown(_) }
+}
+
 // What's told is true: this event agrees with how the game has gone on from `before`.
 spec fn Game.bears_out(self, event: Event, before: Game) -> Bool {
   match event {
@@ -403,7 +477,9 @@ spec fn Game.bears_out(self, event: Event, before: Game) -> Bool {
       and is_owed(settlement, before.queue, @queue)
     :crossed(person) => before.queue.is_waiting(person) and not @queue.is_waiting(person)
     :red(scene) => @secrets.has(Secret { holder: :you, mishap: scene.spotted })
-    :shown(_) | :bid(_) | :call(_) | :learned(_) => true
+    :shown(gesture) => @is_your_gesture(gesture)
+    :learned(habit) => @your_hands.learned.has(habit) and not before.your_hands.learned.has(habit)
+    :bid(_) | :call(_) => true
   }
 }
 

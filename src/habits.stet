@@ -22,7 +22,14 @@ pub type Outlook = dire | poor | fair | splendid
 // What the regulars have read from one person's hands, in a sharp game.
 pub data Reading { person: Person, outlook: Outlook }
 
+pub spec fn Outlook.describes(self, effect: Int) -> Bool {
+  (self is :fair | :splendid) == (effect > 0)
+    and (self is :dire | :splendid) == (effect.abs() >= 60)
+}
+
 pub fn outlook(effect: Effect) -> Outlook {
+  claim result.describes(effect)
+
   if effect <= -60 { return :dire }
   if effect < 0 { return :poor }
   if effect < 60 { :fair } else { :splendid }

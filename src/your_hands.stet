@@ -15,7 +15,17 @@ pub table Gesture | habit: Habit | meaning: Outlook | text: Str {
   squeeze_hard    | :squeezing   | :dire            | "squeeze your brakes hard"
 }
 
+// This is stated apart from `gesture_for` and the table, so that a slip there can't change it too.
+pub spec fn Gesture.gives_away(self, effect: Int) -> Bool {
+  (self is :flex | :flex_twice) == (effect > 0)
+    and (self is :flex_twice | :squeeze_hard) == (effect.abs() >= 60)
+    and (@habit is :flexing) == (effect > 0)
+    and @meaning.describes(effect)
+}
+
 pub fn gesture_for(effect: Effect) -> Gesture {
+  claim result.gives_away(effect)
+
   match habits.outlook(effect) {
     :dire => :squeeze_hard
     :poor => :squeeze
@@ -33,6 +43,7 @@ pub type YourHands {
   pub readonly learned: List<Habit> = [],     // From lights that have changed.
   pub readonly pockets_left: Int = 2,
 }
+  claim 0 <= @pockets_left <= 2
 
 pub fn YourHands.new() -> YourHands { YourHands {} }
 
