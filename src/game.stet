@@ -277,6 +277,8 @@ fn Game.show_your_hands(edit self) -> Gesture? {
 
 // What the regulars can read from the hands at this light, or none if they aren't watching.
 fn Game.readings(self) -> List<Reading>? {
+  claim @are_fair(result)
+
   if not @is_sharp { return none }
   @secrets.filter_map(secret => @read_hands_of(secret))
 }
@@ -306,10 +308,10 @@ fn Game.let_regulars_speak(edit self, take bidding: Bidding) -> List<Event> {
   claim @tells_of_every_move(result, old @queue)
   claim @keeps_track_of_hands(result, old @your_hands.exposure, old self) and shows_nothing(result)
 
-  // The regulars don't peek. Each move is chosen from the speaker's own secret and what has been
-  // said aloud, and is then made as it was chosen.
-  claim before tactics.choose(regular, effect, said, _, _) {
-    regular.person == said.turn() and any secret in old @secrets {
+  // The regulars don't peek. Each move is chosen from the speaker's own secret, what has been said
+  // aloud and what they can read from hands, and is then made as it was chosen.
+  claim before tactics.choose(regular, effect, said, _, seen) {
+    regular.person == said.turn() and (old self).are_fair(seen) and any secret in old @secrets {
       secret.holder == regular.person and secret.mishap.effect == effect
     }
   }
@@ -445,6 +447,26 @@ spec fn Game.is_your_gesture(self, gesture: Gesture) -> Bool {
   any secret in @secrets {
     secret.holder == :you and gesture.gives_away(secret.mishap.effect)
   }
+}
+
+// In a sharp game, the regulars read everyone whom they can, truly, and nobody else.
+spec fn Game.are_fair(self, seen: List<Reading>?) -> Bool {
+  readings = seen else return not @is_sharp
+  @is_sharp
+    and (every secret in @secrets {
+      @can_be_read(secret) == any reading in readings { reading.person == secret.holder }
+    })
+    and every reading in readings {
+      any secret in @secrets {
+        secret.holder == reading.person and reading.outlook.describes(secret.mishap.effect)
+      }
+    }
+}
+
+// They can read you once your hands have shown, if they know your habit for that kind of news.
+spec fn Game.can_be_read(self, secret: Secret) -> Bool {
+  habit: Habit = if secret.mishap.effect > 0 { :flexing } else { :squeezing }
+  secret.holder != :you or (@your_hands.exposure is :shown(_) and @your_hands.learned.has(habit))
 }
 
 // Your hands stay as `exposure` until the light changes. Then the regulars learn the habit that

@@ -84,6 +84,13 @@ pub spec fn Hands.give_away(self, effect: Int) -> Bool {
   }
 }
 
+// So a regular who is told another's outlook knows no more than their hands show.
+pub proof fn hands_show_outlook(hands: Hands, one: Effect, other: Effect) {
+  require hands.give_away(one) and hands.give_away(other)
+
+  claim outlook(one) == outlook(other)
+}
+
 // There are always two gestures, in either order, so that a tell doesn't stand out until it's been
 // learned.
 pub fn watch(regular: Regular, effect: Effect, edit rng: Rng) -> Hands {
