@@ -2,10 +2,11 @@
 # Plays whole games through the built program, $PROGRAM, and checks the arithmetic on the screen.
 set -eu
 
-awk 'BEGIN { for (i = 0; i < 100; i++) print "r\n+30\nnotes\nnonsense\nr\nutter nonsense" }' > moves
+awk 'BEGIN { for (i = 0; i < 100; i++) print "p\nr\n+30\nnotes\nnonsense\nr\nutter nonsense" }' > moves
 
-for seed in $(seq 1 50); do
-  "$PROGRAM" --seed "$seed" < moves > game
+for seed in $(seq 1 100); do
+  if [ "$seed" -le 50 ]; then sharp=; else sharp=--sharp; fi
+  "$PROGRAM" --seed "$seed" $sharp < moves > game
   grep -Eq '^(YOU WIN|(SECOND|THIRD|LAST) OF FOUR)\.' game
   tr -d , < game | awk -v seed="$seed" '
     function wrong(what) { print "seed " seed ", line " NR ": " what; exit 1 }
@@ -25,6 +26,8 @@ for seed in $(seq 1 50); do
 done
 
 # A seed replays its game.
+"$PROGRAM" --seed 100 --sharp < moves | cmp - game
+"$PROGRAM" --seed 50 < moves > game
 "$PROGRAM" --seed 50 < moves | cmp - game
 
 # Bytes that aren't text, and a line of ten million digits, are just not understood.
