@@ -381,6 +381,11 @@ fn Game.turn_green(edit self, bet: Bet?) -> List<Event> {
 
   if @your_hands.end_light() is some(habit) { events.push(:learned(habit)) }
 
+  // What's learned comes after the outcome. Saying so here spares the prover a long search.
+  prove if bet is some(made) {
+    events.size >= 2 and events[1] is :settled(settlement) and settlement.bet == made
+  }
+
   hopefuls = @queue.still_waiting()
   @queue.let_through(report.through)
   across = hopefuls.filter(person => not @queue.is_waiting(person))
