@@ -1,7 +1,9 @@
 # Notes
 
 ## Open questions about the spec
-None.
+- Should `count` leave out your own mishap while the light is still red? The ticket's cases only ask
+  between lights. It stays listed for now, since the tally that `count` replaces was kept from the
+  traffic reports. The regulars' have to stay listed until then, by rule 5.
 
 ## Rules that must always hold
 1. Those who have crossed and those still waiting always total five thousand. Nobody shares a place,
@@ -19,7 +21,9 @@ None.
 8. Every place of a lost stake is either slipped or owed, and until someone crosses, what they owe goes
    down only by what their own wins pay off.
 9. My hands never lie, and are hidden at two lights at most.
-10. Without `--sharp`, every game plays as it did before there was a sharp game.
+10. Without `--sharp`, every game plays as it did before there was a sharp game, apart from `count` and
+    its line in the help.
+11. Asking for the count never costs me my turn, and changes nothing that happens afterwards.
 
 ## Other rules that a player would notice
 - Bidding goes in queue order, front first. The opening bid is at least 10, and no bid may be more
@@ -49,9 +53,14 @@ None.
 - A secret lasts until the light changes. The traffic report then says who had spotted what.
 - No mishap comes up twice until all forty have, and counting them is fair play. No small talk is
   repeated.
+- For `count`, a mishap has come up once it's been in a traffic report, even at a light with no bet. So
+  while the light is red, everyone's secret is still listed, including yours.
+- The count says how many of the forty are left, and always has four rows: very good, good, bad and very
+  bad, where "very" is 60 or more. Each runs from the best news to the worst, or says `none`.
+- `count` has no short form, and isn't understood with a number after it.
 - News that's worth 60 cyclists or more, either way, has a different habit from smaller news.
-- Between lights, any line but `notes`, `queue`, `help` or `quit` goes on to the next light. The end
-  of the input is the same as `quit`.
+- Between lights, any line but `notes`, `count`, `queue`, `help` or `quit` goes on to the next light.
+  The end of the input is the same as `quit`.
 - After you win an ordinary game, a line just above the replay line suggests `--sharp`. Quitting while
   you're ahead isn't a win.
 
