@@ -23,6 +23,7 @@ no room to slip back owes the rest, and pays it out of later wins.
 | `utter nonsense` or `u` | call it, and double the stake |
 | `pockets` or `p` | in a sharp game, hide your hands before you bid, at two lights a game |
 | `notes` | compare what the regulars' hands did with what they turned out to know |
+| `count` | list the mishaps that haven't been in a traffic report yet, since none comes up twice |
 | `queue`, `help`, `quit` | see where everyone stands, read the rules, or get off and walk |
 
 Mouths may lie, but hands don't. Some gestures mean nothing, and the rest mean the same in every game.

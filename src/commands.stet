@@ -8,6 +8,7 @@ pub type Command =
   | pockets
   | show_queue
   | show_notes
+  | show_count
   | help
   | quit
   | unknown
@@ -22,6 +23,7 @@ pub fn parse(line: Str) -> Command {
     ["p" | "pockets"] => :pockets
     ["queue"] => :show_queue
     ["notes"] => :show_notes
+    ["count"] => :show_count
     ["help" | "?"] => :help
     ["quit" | "exit"] => :quit
     ["bid", word] | [word] => {
@@ -56,6 +58,10 @@ test parse {
   "Pockets!"             => :pockets
   "queue"                => :show_queue
   "notes"                => :show_notes
+  "count"                => :show_count
+  " Count! "             => :show_count
+  "c"                    => :unknown
+  "count 3"              => :unknown
   "help"                 => :help
   "?"                    => :help
   "quit"                 => :quit

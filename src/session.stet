@@ -5,12 +5,14 @@ import ./game { Event, Game, stake_step }
 import ./narration { hanging, paragraph }
 import ./notebook { Notebook }
 import ./small_talk { SmallTalk }
+import ./tally { Tally }
 import ./your_hands { PocketRefusal }
 
 pub type Session {
   game: Game,
   small_talk: SmallTalk,
   notebook: Notebook = Notebook.new(),
+  tally: Tally = Tally.new(),
   has_quit: Bool = false,
 }
 
@@ -59,6 +61,7 @@ pub fn Session.respond(edit self, line: Str) -> List<Text> {
     :help => help(@game.is_sharp)
     :show_queue => narration.standings(@game.queue)
     :show_notes => @notebook.page()
+    :show_count => @tally.page()
     command => @advance(command)
   }
 
@@ -121,7 +124,11 @@ fn Session.pocket_hands(edit self) -> Text {
 }
 
 fn Session.tell(edit self, events: [Event]) -> List<Text> {
-  for event in events { @notebook.observe(event) }
+  for event in events {
+    @notebook.observe(event)
+    @tally.observe(event)
+  }
+
   lines = events.flat_map(event => narration.describe(event))
   if @game.phase is :your_turn(_) { return lines }
   chat = if @game.phase is :over { [] } else { @small_talk.next(@game.queue.still_waiting()) }
@@ -185,6 +192,7 @@ fn help(is_sharp: Bool) -> List<Text> {
     ("utter nonsense (u)", "call it, and double the stake"),
     ("pockets (p)", "hide your hands before you bid, at two lights a game"),
     ("notes", "compare what their hands did with what they knew"),
+    ("count", "list the mishaps that haven't come up yet"),
     ("queue", "see where everyone stands"),
     ("help, quit", "read this again, or get off and walk"),
   ] {

@@ -10,7 +10,8 @@ fn at_your_turn(seed: Int, is_sharp: Bool = false) -> Session {
 test "a line that isn't a legal move changes nothing, and you're asked again" (seed: Int) {
   var session = at_your_turn(seed)
   before = session
-  for line in ["", "eh?", "0", "+9", "5001", "+9223372036854775807", "help", "queue", "notes"] {
+  questions: List<Str> = ["help", "queue", "notes", "count"]
+  for line in ["", "eh?", "0", "+9", "5001", "+9223372036854775807"] + questions {
     reply = session.respond(line)
     expect reply.size >= 2 and reply.last() == before.prompt().last()
     expect session.game.phase == before.game.phase
@@ -22,11 +23,12 @@ test "a line that isn't a legal move changes nothing, and you're asked again" (s
 
 test "between lights, a question is answered, and any other line goes on to the next light" {
   var session = Session.new(1), untouched = Session.new(1)
-  for line in ["notes", "queue", "help"] {
+  for line in ["notes", "count", "queue", "help"] {
     expect session.respond(line).last() == "> Press Enter to wait at the red light."
   }
 
-  expect session.respond(each("620", "+30", "n", "utter nonsense", "eh?")) == untouched.respond("")
+  expect session.respond(each("620", "+30", "n", "utter nonsense", "eh?", "c", "count 3"))
+    == untouched.respond("")
 }
 
 test "the help gives the stake and the least raise, and is shown at the start" {
@@ -50,6 +52,31 @@ test "the sharp help says who is watching, and lists pockets above notes" {
 
   ordinary = flatten(at_your_turn(1).respond("help"))
   expect not ordinary.contains("Today") and not ordinary.contains("pockets")
+}
+
+test "the help lists count just below notes" {
+  expect at_your_turn(1, each(false, true))
+    .respond("help")
+    .join("\n")
+    .contains(
+      "what they knew\n  count                list the mishaps that haven't come up yet\n  queue "
+    )
+}
+
+test "while the light is red, the count is as it was before the secrets were dealt" (
+  seed: Int,
+  is_sharp: Bool,
+) {
+  var session = Session.new(seed, is_sharp)
+  while not session.is_over() {
+    before = session.respond("count")[..5]
+    _ = session.respond("")
+    for line in ["p", "r", "r", "n"] {
+      if session.game.phase is not :your_turn(_) { break }
+      expect session.respond("count") == before + session.prompt()
+      _ = session.respond(line)
+    }
+  }
 }
 
 test "between lights, pockets only goes on to the next light" (seed: Int, is_sharp: Bool) {
@@ -95,7 +122,7 @@ test "whatever is typed, the game can be finished, and every line fits a termina
 test "nothing you can ask for names another's secret before the light changes" (seed: Int) {
   var session = Session.new(seed, each(false, true)), seen = List<Text>()
   while not session.is_over() {
-    for line in ["notes", "queue", "help", "r", "n"] {
+    for line in ["notes", "count", "queue", "help", "r", "n"] {
       if session.is_over() { break }
       (red, green) = flatten(session.respond(line)).cut_text("TRAFFIC REPORT:")
       seen.push(red)

@@ -9,6 +9,9 @@ awk 'BEGIN {
 
 for seed in $(seq 1 200); do "$PROGRAM" --seed "$seed" < moves; done > games
 
-# The line that suggests --sharp is all that's new, and there's one for each win.
+# Two lines are new: one suggests --sharp after each win, and one lists count in each help.
+challenge='(They were going easy on you. Try --sharp.)'
+count_help="  count                list the mishaps that haven't come up yet"
 test "$(grep -c 'Try --sharp' games)" = "$(grep -c '^YOU WIN' games)"
-test "$(grep -Fvx '(They were going easy on you. Try --sharp.)' games | cksum)" = "3594937960 3892697"
+test "$(grep -Fxc "$count_help" games)" = "$(grep -c '^  notes  ' games)"
+test "$(grep -Fvx -e "$challenge" -e "$count_help" games | cksum)" = "3594937960 3892697"
