@@ -55,6 +55,7 @@ type Action =
   | mumble
   | ask_queue
   | ask_notes
+  | ask_count
 
 // Some things are rare, so the referee records them for a test to check that they came up.
 type Rarity =
@@ -138,6 +139,9 @@ fn Referee.follow_light(edit self) {
   @screen.read("> Press Enter to wait at the red light.")
   @screen.type_line("notes")
   @read_notes()
+  @screen.read("> Press Enter to wait at the red light.")
+  @screen.type_line("count")
+  @read_count()
   @screen.read("> Press Enter to wait at the red light.")
   @screen.type_line("")
   @light += 1
@@ -265,6 +269,10 @@ fn Referee.take_turn(edit self) -> Call? {
       @screen.type_line("notes")
       @read_notes()
     }
+    :ask_count => {
+      @screen.type_line("count")
+      @read_count()
+    }
   }
 
   none
@@ -337,7 +345,6 @@ fn Referee.read_report(edit self, players: [Player]) -> (Map<Player, Mishap>, In
     mishap = Mishap.all.first_where(mishap => with_sign(mishap.effect) == figure)
       else panic("no mishap is worth {figure}")
     @screen.read("{player.name} {mishap.finding}")
-    if @drawn.size == 40 { @drawn = Set() }
     expect not @drawn.has(mishap)
     @drawn.add(mishap)
     secrets[player] = mishap
@@ -402,6 +409,26 @@ fn Referee.read_notes(edit self) {
     }
 
     if @hands.get(regular) is some(gestures) { @screen.read("now {gestures.join(", ")}") }
+  }
+}
+
+// The count has every figure that no traffic report has had yet.
+fn Referee.read_count(edit self) {
+  @screen.read("Mishaps that haven't come up yet: {40 - @drawn.size} of 40.")
+  for (label, worst, best) in [
+    ("Very good", 60, 120),
+    ("Good", 1, 59),
+    ("Bad", -59, -1),
+    ("Very bad", -120, -60),
+  ] {
+    var figures = List<Text>()
+    for effect in reverse worst..=best {
+      if Mishap.all.any(mishap => mishap.effect == effect and not @drawn.has(mishap)) {
+        figures.push(with_sign(effect))
+      }
+    }
+
+    @screen.read("{label} {if figures.is_empty() { "none" } else { figures.join(", ") }}")
   }
 }
 
@@ -530,7 +557,7 @@ test "whatever you do, the screen shows a game that keeps the rules" (
 
 // Mostly the least raise, which makes the bidding last.
 fn patient_action(edit rng: Rng) -> Action {
-  match rng.below(22) {
+  match rng.below(23) {
     0 | 1 => :call(rng.chance(0.5))
     2 | 3 => :raise_beyond_least(i8(rng.between(-2, 25)))
     4 => :bid_short_of_limit(i8(rng.between(-1, 20)))
@@ -539,6 +566,7 @@ fn patient_action(edit rng: Rng) -> Action {
     7 => :ask_notes
     8 => :raise_too_far_to_add
     9 | 10 => :pockets
+    11 => :ask_count
     else => :raise_least
   }
 }

@@ -30,6 +30,17 @@ done
 "$PROGRAM" --seed 50 < moves > game
 "$PROGRAM" --seed 50 < moves | cmp - game
 
+# Asking for the count at every prompt changes nothing else. Each answer ends with a second prompt.
+awk '{ print "count"; print }' moves > counting
+for seed in $(seq 1 50); do
+  for sharp in '' --sharp; do
+    "$PROGRAM" --seed "$seed" $sharp < moves > game
+    "$PROGRAM" --seed "$seed" $sharp < counting > counted
+    test "$(grep -c '^Mishaps that' counted)" = "$(grep -c '^> ' game)"
+    sed '/^Mishaps that/,/^> /d' counted | cmp - game
+  done
+done
+
 # Bytes that aren't text, and a line of ten million digits, are just not understood.
 {
   printf '\n\377\376\000\n'
