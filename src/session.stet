@@ -2,10 +2,11 @@
 import ./bidding { Bidding, Move, Refusal, least_raise }
 import ./commands { Command }
 import ./game { Event, Game, stake_step }
+import ./mishaps { Mishap }
 import ./narration { hanging, paragraph }
 import ./notebook { Notebook }
 import ./small_talk { SmallTalk }
-import ./tally { Tally }
+import ./tally { Tally, is_reported }
 import ./your_hands { PocketRefusal }
 
 pub type Session {
@@ -53,6 +54,12 @@ pub fn Session.respond(edit self, line: Str) -> List<Text> {
   }
 
   claim before Game.pocket_hands(_) { commands.parse(line) is :pockets }
+
+  // Asking for the count changes nothing at all, at your turn or between lights.
+  claim if commands.parse(line) is :show_count { identical(self, old self) }
+
+  // The count gives no secret away, since nothing is struck off while the light is red.
+  claim if @game.phase is :your_turn(_) { @tally.reported == old @tally.reported }
 
   claim @has_quit == (commands.parse(line) is :quit)
 
@@ -102,6 +109,8 @@ pub fn Session.quit(edit self) -> List<Text> {
 }
 
 fn Session.advance(edit self, command: Command) -> List<Text> {
+  claim if @game.phase is :your_turn(_) { @tally.reported == old @tally.reported }
+
   :your_turn(bidding) = @game.phase else return @tell(@game.next_light())
   move: Move = match command {
     :bid(number) => :bid(number)
@@ -124,6 +133,13 @@ fn Session.pocket_hands(edit self) -> Text {
 }
 
 fn Session.tell(edit self, events: [Event]) -> List<Text> {
+  claim every mishap: Mishap {
+    @tally.reported.has(mishap)
+      == ((old @tally.reported).has(mishap) or any event in events { is_reported(mishap, event) })
+  }
+
+  claim if events.all(event => event is not :green(_)) { @tally.reported == old @tally.reported }
+
   for event in events {
     @notebook.observe(event)
     @tally.observe(event)

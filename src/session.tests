@@ -1,5 +1,3 @@
-import ./mishaps { Mishap }
-
 // The first light, at your first turn. You speak last, so there's a bid to answer.
 fn at_your_turn(seed: Int, is_sharp: Bool = false) -> Session {
   var session = Session.new(seed, is_sharp)
