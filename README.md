@@ -78,23 +78,29 @@ announces. They stop short of the words: reading a line and printing an event ar
   waiting: only good or bad, and large or small, which is no more than their hands show. It's given one
   of you exactly when your hands have shown at this light and the habit was already learned. In an
   ordinary game it's given none. What they make of a reading is only tested.
+- **The count.** Asking for it changes nothing, at your turn or between lights. Nothing is struck off
+  while the light is red, so the tally holds nobody's secret. When events are told to you, exactly the
+  mishaps in their traffic report are struck off. The rest are put in order from the best news to the
+  worst. Splitting them into the four rows is only tested.
 - **The end.** Every legal move adds a bid or changes the light, and you cross within 42 lights. No
   move or light can crash or hang the rules in src/game.stet.
 
 ## What's only tested
 - **All that's printed, and reading what you type.** A referee (src/referee.tests) follows hundreds of
   whole games from the screen alone, with its own row of five thousand cyclists. It checks your
-  secret, the gestures, stakes, bids, refusals, reports, places, debts, notebook and ending, in both
-  kinds of game, with your hands and pockets in a sharp one. It fails on any extra line during play.
-  Other tests check that the program prints just what the referee reads.
+  secret, the gestures, stakes, bids, refusals, reports, places, debts, notebook, count and ending, in
+  both kinds of game, with your hands and pockets in a sharp one. It fails on any extra line during
+  play. Other tests check that the program prints just what the referee reads.
 - **That a secret leaks in no other way,** such as through the random numbers. Tests swap one secret,
   at the deal and at each of your turns. Swapping yours must change nothing else before the green,
   and swapping a regular's must change only their hands, until they themselves say something different.
   In a sharp game, that's tested at the deal: of any swap of yours while they can't read you, and of
   anyone's for news that looks the same.
 - That news which is read counts as 85 or 33, and that a sharp call is "utter" from 31 over the estimate.
-- **That an ordinary game plays as it did** before `--sharp`. test/ordinary.sh has a checksum of 200.
+- **That an ordinary game plays as it did** before `--sharp` and `count`. test/ordinary.sh has a
+  checksum of 200.
 - That fidgets mean nothing, and that mishaps and small talk aren't repeated.
+- That no game lasts until the forty mishaps run out, which the count relies on.
 - **Skill pays.** In 400 simulated games each, a player who reads hands wins about four in five, one
   who ignores them about one in four, one who always raises about one in seven, and one who always says
   plain "nonsense" about one in ten. In a sharp game, that reader of hands wins a little over one in
