@@ -33,55 +33,56 @@ show with your first bid at a light: you flex your fingers on good news, and squ
 bad. Once they've seen a habit and the light has changed, they can read it for the rest of the game.
 
 ## What's proved
-The proofs cover the game from the command that a line was read as, to the events that the game
-announces. They stop short of the words: reading a line and printing an event are only tested.
+The proofs cover the game's rules and what it announces, but not the words: reading what you type and
+printing the replies are only tested. So is what a line does between lights, unless it's `count`.
 
 - **The queue.** Those who have crossed and those waiting always total five thousand, and no two
   players share a place. At a light with no bet, everyone keeps their place. The players who are
-  announced as crossing are exactly those who have just crossed.
+  announced as crossing are exactly those who have just crossed. The order of those announcements,
+  and your rank at the end, are only tested.
 - **The report.** Its total is the usual flow plus every secret's effect, less any room that went
   unused because the queue ran out. Exactly that many cross. It's at least 120, or all who are left.
-- **Your turn.** A bid is accepted exactly when it raises by 10 or more and is no more than are
-  waiting in the queue. A legal move is made as you gave it, "utter" included. Any other line leaves
-  the game as it was, except that `pockets` may hide your hands in a sharp game. The bidding refuses a
-  bid as too high or too low only if it is and another would do, and otherwise because there's no room
-  to raise. Passing that reason on to you is only tested.
+- **Your turn.** A bid is accepted exactly when it raises by 10 or more and is no more than the number
+  waiting. A legal move is made as you gave it, "utter" included. Any other line leaves the game as it
+  was, except that `pockets` may hide your hands in a sharp game. The rules find the true reason to
+  refuse a bid: too low, too high, or no room to raise. Passing that reason on to you is only tested.
 - **The bidding.** There's a stake exactly when more than 600 are waiting, with a regular among them.
   Those who are waiting speak in turn, front first. The regulars only choose legal moves, and don't
   call until you've bid, unless there's no room to raise.
-- **The bet.** A light that has a stake only changes after a call. That's on the last bid that was
-  announced, and is always settled. The bidder wins if at least that many cross, and otherwise the
-  caller does.
-- **The stake.** It's announced as 20 places times the number of the light. Utter nonsense doubles
-  it. The loser loses it, and the winner gains what's left of it after paying off their debt, as far as
-  the ends of the queue allow, and with at most one place more for passing each other. Settling never
-  costs the winner a place or gains the loser one, moves nobody else by more than one, and takes nobody
-  over the line or back.
+- **The bet.** When there's a stake, the light doesn't change until somebody calls. The call is on the
+  last bid that was announced, and the bet is always settled. The bidder wins if at least that many
+  cross, and otherwise the caller does.
+- **The stake.** It's announced as 20 places times the number of the light, and utter nonsense doubles
+  it. The loser slips back that far. The winner pays off any debt, and moves forward by the rest. Each
+  stops at the end of the queue, and goes at most one place extra, which allows for passing each other.
+  Settling never costs the winner a place or gains the loser one. It moves nobody else by more than one
+  place, and takes nobody over the line or back.
 - **Debts.** Everyone starts owing nothing. Each place of the stake that a loser doesn't slip is added
   to their debt, and the new total is announced. A winner pays off theirs as far as the stake goes, and
   it never grows. Nothing else changes a debt until its owner crosses, when it lapses.
-- **Habits.** Whenever there's a stake, every regular who is waiting shows their hands. These have the
-  habit for that regular's own secret, if there is one, and no other habit. It goes by whether the news
-  is good or bad and large or small, in the same way in every game. The courier's bids on bad news
-  are at least 540, and raise by at least 50, or as far as the queue allows.
+- **Habits.** Whenever there's a stake, every regular who is waiting shows their hands. They show the
+  habit that goes with their own secret, if they have one for such news, and no other habit. A habit
+  depends only on whether the news is good or bad, and large or small, and is the same in every game.
+  On bad news the courier bids at least 540 and raises by at least 50, as far as the queue allows.
 - **Secrets.** However long the bidding, the code that chooses a regular's move is given that
-  regular's own secret, and the move is made as it was chosen. The red light shows you your own
-  secret. It's the one that the report then uses, and no report goes out while the bidding is open.
+  regular's own secret, and the bidding is given the move that it chose. It's only tested that their
+  call then stays plain or "utter", as they chose. The red light shows you your own secret, which is
+  the one that the report then uses. No report goes out while the bidding is open.
 - **Your hands.** In a sharp game they show once at a light, with your first accepted bid, unless
   they're in your pockets. Both that gesture and the warning of it are true to your secret. At the green,
   the regulars learn the habit that showed and no other. It's announced if it's new, and never forgotten.
   In an ordinary game there's no warning, and your hands never show.
-- **Pockets.** You start with two, and never get one back. At your turn, one is spent exactly when you
-  ask, have one left, and your hands are neither hidden nor seen. It hides them until the light changes.
-  A refusal changes nothing, and the game picks the first reason that applies.
-- **Reading.** In a sharp game, a regular's move is also given a true reading of each regular who is
-  waiting: only good or bad, and large or small, which is no more than their hands show. It's given one
-  of you exactly when your hands have shown at this light and the habit was already learned. In an
-  ordinary game it's given none. What they make of a reading is only tested.
-- **The count.** Asking for it changes nothing, at your turn or between lights. Nothing is struck off
-  while the light is red, so the tally holds nobody's secret. When events are told to you, exactly the
-  mishaps in their traffic report are struck off. The rest are put in order from the best news to the
-  worst. Splitting them into the four rows is only tested.
+- **Pockets.** You start with two, and the rules never give one back. They let you spend one exactly
+  when you have one left and your hands are neither hidden nor seen. It hides them until the light
+  changes. A refusal changes nothing, and has the first reason that applies. No other command spends
+  one. It's only tested that typing `pockets` really spends one and hides your hands.
+- **Reading.** In a sharp game, each regular has a true reading of every regular who is waiting. It says
+  only good or bad, and large or small, which is no more than their hands show. They have one of you
+  exactly when your hands have shown at this light and they had already learned that habit. In an
+  ordinary game they have no readings. What they make of a reading is only tested.
+- **The count.** Asking for it changes nothing, at your turn or between lights. No mishap is struck off
+  while the light is red, and a traffic report strikes off exactly its own. It's only tested that `count`
+  lists the right mishaps all through a game, in the right rows and order.
 - **The end.** Every legal move adds a bid or changes the light, and you cross within 42 lights. No
   move or light can crash or hang the rules in src/game.stet.
 
