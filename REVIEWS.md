@@ -29,3 +29,36 @@ Both are as NOTES.md says, so neither is a bug.
 2. **While the light is red, `count` lists your own mishap as not having come up.** With `--seed 3`,
    press Enter and type `count`. You've just spotted the shoelace (-9), and -9 is still listed, though no
    regular can hold it. You have to strike it off yourself. This is the open question in NOTES.md.
+
+## 2027-01-06, of bbb746f: one slip of grammar, and no bug in the rules
+
+### Bug
+1. **The standings say "1 are waiting".** This is cosmetic, and the numbers are right.
+   - Input: `--seed 600`, typing `n` and `r` alternately, starting with `n`, until light 8 has changed.
+   - Right answer: "4,999 have crossed and 1 is waiting." The game uses the singular elsewhere, as in
+     "1 place".
+   - It prints "4,999 have crossed and 1 are waiting." That happened in 173 of 150,000 games.
+
+### What I tried
+I looked where the review above didn't.
+- **Secrets, by measuring.** Over seeds 0 to 149,999, the first light's gestures said nothing about the
+  first eight mishaps beyond what the habits should. The first small talk said nothing about the first
+  twelve, and one seed's first deal said nothing about the next seed's.
+- **The end of the deck.** Six of those seeds have luck bad enough for a tenth light with nearly the whole
+  deck dealt. I played each in 600 random ways. They used up to 39 mishaps, and never repeated one.
+- **The sharp regulars' tactics.** I worked out their estimate for 125,000 moves at which they could read
+  everyone. Each choice of a raise, a call or "utter" was within the 15 that luck allows.
+- **Winning without reading hands.** I tried 44 such strategies, including doubling every call, and then
+  the best on 2,000 new seeds. None of those won more than 29% of ordinary games, or 8% of sharp ones.
+- **A real terminal:** Ctrl-D and Ctrl-C during a bet, half a line, backspace, an arrow key, bytes that
+  aren't UTF-8, suspending, hanging up and non-blocking input. Every prompt came before the wait for
+  input, and nothing hung. Closed input, a folder as input and a full output device each gave an error.
+- **Replays.** 500 games with no `--seed`, half of them sharp, each replayed exactly from its last line.
+
+### For the owner to decide
+Neither is a bug, and the two in the review above still stand.
+1. **`raise 620` raises by 620, even if you meant "to 620".** With `--seed 3`, press Enter and type it.
+   You bid 1,180, and the actuary calls it at double the stake. That's as README.md says, but
+   `raise to 620` isn't understood, so a player may well try this next.
+2. **Ctrl-C ends the game without printing its seed,** so a game that was started with no `--seed` can't
+   then be replayed. `quit` and Ctrl-D do print it.
