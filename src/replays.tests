@@ -231,3 +231,50 @@ test "\"c\" and \"count 3\" don't ask for the count" {
     """
   expect last_reply(24, ["", each("c", "count 3")]).starts_with("Nobody caught that")
 }
+
+// "n" and "r" in turn, for this many lines.
+fn calls_and_raises(lines: Size) -> List<Str> {
+  List.filled_by(lines, at => if at % 2 == 0 { "n" } else { "r" })
+}
+
+test "the regulars leave you a bid when they would have bid all who are left" {
+  typed = calls_and_raises(16)
+  expect last_reply(277, typed).ends_with("""
+    The stake is 160 places. Bidding order: courier, nurse, actuary, you.
+      The courier: "550, mate."
+      The nurse: "587. This won't hurt."
+      The actuary: "597, all else being equal."
+    > Say 607 or more, "nonsense" or "utter nonsense".
+    """)
+  expect last_reply(277, typed + ["607"])
+    .starts_with("  You: \"607.\"\n  The courier: \"Nonsense. Return to sender.\"\n")
+}
+
+test "the courier's bold bid leaves you room too" {
+  earlier: List<Str> = ["u", "604", "666", "504", "570", "589", "541"]
+  typed = earlier.flat_map(move => ["", move]) + ["u", ""]
+  reply = last_reply(711, typed)
+  expect reply.contains("The courier unwraps a long lunch")
+  expect reply.ends_with("""
+    The stake is 160 places. Bidding order: actuary, courier, nurse, you.
+      The actuary: "540, on balance."
+      The courier: "584, mate."
+      The nurse: "Let's try 594, shall we?"
+    > Say 604 or more, "nonsense" or "utter nonsense".
+    """)
+  expect last_reply(711, typed + ["n"]).contains("The bid of 594 was nonsense, by 36.")
+}
+
+test "a sharp opening bid leaves room for you, but not for those who speak after you" {
+  typed: List<Str> = ["", "640", "", "u", "", "608", "n", "", "599", "", "u", "", "u", "", "n", ""]
+  expect last_reply(614, typed, is_sharp: true).ends_with("""
+    The stake is 160 places. Bidding order: actuary, you, courier, nurse.
+      The actuary: "596, all else being equal."
+    > Say 606 or more, "nonsense" or "utter nonsense".
+    """)
+  expect last_reply(614, typed + ["r"], is_sharp: true).starts_with("""
+      You squeeze your brakes hard.
+      You: "606."
+      The courier: "Nonsense. Return to sender."
+    """)
+}
