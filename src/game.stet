@@ -100,6 +100,11 @@ pub fn Game.next_light(edit self) -> List<Event> {
       scene.stake is none and @phase is not :your_turn(_)
     }
 
+  // At every light with a bet you get a turn, and that first turn has room to raise.
+  claim if result.first() is some(:red(scene)) and scene.stake is not none {
+    @phase is :your_turn(bidding) and (bidding.bids.last()?.number else 0) + 10 <= @queue.waiting
+  }
+
   claim if result.first() is some(:red(scene)) and scene.stake is not none {
     @are_true_hands(scene.hands, (old @queue).still_waiting())
   }

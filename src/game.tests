@@ -298,6 +298,20 @@ test "reading anyone tells the regulars only good or bad, and large or small" {
   }
 }
 
+// Whole games seldom have a bet with so few waiting that the regulars could bid them all.
+test "however short the queue, and wherever you are in it, you get a turn and may raise" (
+  seed: Int,
+  is_sharp: Bool,
+  spare: u8,
+) {
+  var game = Game.new(seed, is_sharp)
+  for _ in 0..each(0..4) { game.queue.settle(:you, :nurse, 1) }
+  game.queue.let_through(5000 - 601 - Int(spare))
+  _ = game.next_light()
+  expect game.phase is :your_turn(_)
+  if game.phase is :your_turn(bidding) { _ = game.play(:bid(bidding.waiting)) }
+}
+
 test "nobody bets if the usual flow would take everybody" {
   var game = Game.new(1)
   game.queue.let_through(4400)

@@ -126,6 +126,8 @@ fn Referee.debt(self, player: Player) -> Int { @debts.get(player) else 0 }
 
 fn Referee.least_bid(self) -> Int { (@bids.last()?.number else 0) + 10 }
 
+fn Referee.have_you_bid(self) -> Bool { @bids.any(bid => bid.bidder is :you) }
+
 fn Referee.your_gesture(self) -> Str { habit(:you, @news) else panic("{@news} is no news") }
 
 fn Referee.your_habit(self) -> Str {
@@ -225,7 +227,7 @@ fn Referee.hear(edit self, regular: Player) -> Call? {
   speech = @screen.read_until("\"")
   is_utter = speech.starts_with("Utter nonsense.")
   if is_utter or speech.starts_with("Nonsense.") {
-    expect @bids.any(bid => bid.bidder is :you) or @least_bid() > @waiting()
+    expect @have_you_bid()
     if is_utter { @screen.read("(Stake doubled.)") }
     return Call { caller: regular, is_utter }
   }
@@ -242,6 +244,7 @@ fn Referee.take_turn(edit self) -> Call? {
   if @bids.is_empty() {
     @screen.read("> You open. At least how many will make the green?")
   } else if least > @waiting() {
+    expect @have_you_bid()
     @rarities.add(:no_room_to_raise)
     @screen.read(`> There's no room to raise. Say "nonsense" or "utter nonsense".`)
   } else {
@@ -285,7 +288,7 @@ fn Referee.pocket_hands(edit self) {
   } else if @pocketed_at.has(@light) {
     @rarities.add(:pockets_again)
     @screen.read("Your hands are already in your pockets.")
-  } else if @bids.any(bid => bid.bidder is :you) {
+  } else if @have_you_bid() {
     @rarities.add(:pockets_too_late)
     @screen.read("Too late. They have seen your hands.")
   } else if @pocketed_at.size == 2 {
