@@ -22,17 +22,20 @@
    down only by what their own wins pay off.
 9. My hands never lie, and are hidden at two lights at most.
 10. Without `--sharp`, every game plays as it did before there was a sharp game, apart from `count` and
-    its line in the help.
+    its line in the help, and the room that the regulars leave for my first bid.
 11. Asking for the count never costs me my turn, and changes nothing that happens afterwards.
+12. At every light with a bet, I get a turn, and my first turn has room to raise.
 
 ## Other rules that a player would notice
 - Bidding goes in queue order, front first. The opening bid is at least 10, and no bid may be more
   than the number waiting. Whoever has no room to raise must call, and any bid or raise of yours is
   then told the least that it could be, and how many are left.
-- The regulars don't call until you've bid at that light, unless there's no room to raise.
+- The regulars don't call until you've bid at that light. Until then, in both kinds of game, a regular's
+  bid leaves 10 for each person still to speak, up to and including you. One that would have been higher
+  is cut to that limit. Once you've bid, they may bid all who are left.
 - In an ordinary game the regulars read no hands, and are swayed by bids, including your bluffs.
 - On bad news, when his lunch is out, the courier bids at least 540, and at least 50 above any
-  standing bid, as far as the queue allows.
+  standing bid, as far as the queue and that limit allow.
 - Only the bidder and the caller win or lose. Anyone they pass shifts by one place.
 - A bet is settled as the queue rolls forward, before that green's cyclists cross, so the last bet
   counts. The winner moves first, and is waved no further than the front of the queue.

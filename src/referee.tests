@@ -128,6 +128,14 @@ fn Referee.least_bid(self) -> Int { (@bids.last()?.number else 0) + 10 }
 
 fn Referee.have_you_bid(self) -> Bool { @bids.any(bid => bid.bidder is :you) }
 
+// The most that a regular may bid after these bids.
+fn Referee.highest_bid(self, earlier: [Bid]) -> Int {
+  if earlier.any(bid => bid.bidder is :you) { return @waiting() }
+  still_to_speak =
+    @players()[earlier.size + 1..].count(player => @position(player) <= @position(:you))
+  @waiting() - 10 * still_to_speak
+}
+
 fn Referee.your_gesture(self) -> Str { habit(:you, @news) else panic("{@news} is no news") }
 
 fn Referee.your_habit(self) -> Str {
@@ -233,7 +241,7 @@ fn Referee.hear(edit self, regular: Player) -> Call? {
   }
 
   number = speech.bytes.filter(byte => byte.is_digit()).to_int() else panic("no bid in: {speech}")
-  expect @least_bid() <= number <= @waiting()
+  expect @least_bid() <= number <= @highest_bid(@bids)
   @bids.push(Bid { bidder: regular, number })
   none
 }
@@ -371,9 +379,9 @@ fn Referee.check_habit(edit self, take note: Note) {
 
   if shown.any(gesture => gesture.contains("long lunch")) {
     var standing = 0
-    for bid in @bids {
+    for at, bid in @bids {
       if bid.bidder is :courier {
-        expect bid.number >= min(max(standing + 50, 540), @waiting())
+        expect bid.number >= min(max(standing + 50, 540), @highest_bid(@bids[..at]))
       }
 
       standing = bid.number

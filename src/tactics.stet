@@ -45,23 +45,23 @@ pub fn choose(
   readings: List<Reading>? = none,
 ) -> Move {
   require bidding.waiting > usual_flow
+  require has_bid(bidding, :you) or bidding.least_bid() <= highest_bid(bidding)
 
   // A regular only makes moves that the rules allow.
   claim match result {
-    :bid(number) => bidding.least_bid() <= number <= bidding.waiting
+    :bid(number) => bidding.least_bid() <= number <= highest_bid(bidding)
     :call(_) => bidding.bids.size > 0
   }
 
-  // You get a say at every light, unless there's no room left to raise.
+  // You get a say at every light.
   claim if result is :call(_) {
-    (any bid in bidding.bids { bid.bidder == :you })
-      or (bidding.bids.last()?.number else 0) + 10 > bidding.waiting
+    any bid in bidding.bids { bid.bidder == :you }
   }
 
   // With bad news, which is when his lunch is out, the courier's bids are bold, even his opening
   // one. There's always room for 540, since more than 600 are waiting.
   claim if regular is :courier and effect < 0 and result is :bid(number) {
-    number >= 540 and number >= min((bidding.bids.last()?.number else 0) + 50, bidding.waiting)
+    number >= 540 and number >= min((bidding.bids.last()?.number else 0) + 50, highest_bid(bidding))
   }
 
   var rng = random.new(seed)
@@ -90,7 +90,21 @@ pub fn choose(
     (from + expected - caution) / 2 / 10 * 10
   }
 
-  :bid(number.clamp(bidding.least_bid(), bidding.waiting))
+  :bid(number.clamp(bidding.least_bid(), highest_bid(bidding)))
+}
+
+// Until you've bid, a regular leaves a raise for each person still to speak, up to and including
+// you. After that, they may bid all who are left.
+fn highest_bid(bidding: Bidding) -> Int {
+  claim if has_bid(bidding, :you) { result == bidding.waiting }
+  claim every seat, person in bidding.players {
+    if person == :you and not has_bid(bidding, :you) {
+      result == bidding.waiting - 10 * (seat - bidding.bids.size)
+    }
+  }
+
+  your_seat = bidding.players.find(:you) else panic("there's only a bet while you're waiting")
+  bidding.waiting - least_raise * max(your_seat - bidding.bids.size, 0)
 }
 
 fn has_bid(bidding: Bidding, person: Person) -> Bool {

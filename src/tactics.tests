@@ -31,6 +31,34 @@ test "nobody calls before you've had a turn" (effect: Effect, seed: Int) {
   expect choose(:nurse, effect, bidding, seed) is :bid(_)
 }
 
+test "a bid is cut to leave 10 for each who speaks up to your first turn, and is otherwise the same" (
+  regular: Regular,
+  effect: Effect,
+  seed: Int,
+  spare: u8,
+) {
+  (players, left) = each(
+    ([Person.nurse, :you, :courier, :actuary], 10),
+    ([:nurse, :courier, :you, :actuary], 20),
+    ([:nurse, :courier, :actuary, :you], 30),
+  )
+  waiting = 601 + Int(spare)
+  var long = Bidding.new(players, 5000)
+  var short = Bidding.new(players, waiting)
+  var limit = waiting - left
+  while long.turn() != :you {
+    :bid(uncut) = choose(regular, effect, long, seed) else panic("nobody calls before your turn")
+    expect choose(regular, effect, short, seed) == :bid(min(uncut, limit))
+    _ = long.play(:bid(min(uncut, limit)))
+    _ = short.play(:bid(min(uncut, limit)))
+    limit += 10
+  }
+}
+
+test "once you've bid, a regular may bid all who are left" (seed: Int) {
+  expect choose(:courier, -10, after([560, 570], waiting: 605), seed) == :bid(605)
+}
+
 test "a regular who can't raise calls" (seed: Int) {
   expect choose(:nurse, 120, after([601], waiting: 605), seed) == :call(:plain)
 }
