@@ -278,3 +278,40 @@ test "a sharp opening bid leaves room for you, but not for those who speak after
       The courier: "Nonsense. Return to sender."
     """)
 }
+
+test "a bare raise by more than the standing bid is questioned, and it's still your turn" {
+  prompt = `> Say 570 or more, "nonsense" or "utter nonsense".`
+  var session = Session.new(3)
+  _ = session.respond("")
+  for (line, answer) in [
+    ("raise 620", `By 620, or to 620? Say "raise by 620" or "raise to 620".`),
+    ("r 561", `By 561, or to 561? Say "raise by 561" or "raise to 561".`),
+    ("raise 5000", "There are only 5,000 cyclists left. People have counted."),
+    ("raise to 565", "You have to say at least 570."),
+    ("raise by 9", "You have to say at least 570."),
+    ("raise to", `Nobody caught that over the traffic. Type "help" for what you can say.`),
+  ] {
+    expect session.respond(line) == [answer, prompt]
+  }
+
+  expect session.respond("raise to 620")[0] == `  You: "620."`
+  expect session.respond("").last() == `> Say 510 or more, "nonsense" or "utter nonsense".`
+  expect session.respond("raise 500")[0] == `  You: "1,000."`
+}
+
+test "\"raise by 30\" is understood, and a bare raise isn't questioned when you open" {
+  expect last_reply(5, ["", "raise by 30"]) == last_reply(5, ["", "+30"])
+  expect last_reply(5, ["", "raise by 30", ""]).contains("> You open.")
+  expect last_reply(5, ["", "raise by 30", "", "raise 620"]).starts_with("  You: \"620.\"\n")
+}
+
+test "a raise that's questioned shows no hands, so you can still pocket them" {
+  typed: List<Str> = ["", "r 1,000", "pockets", "r by 4,440"]
+  expect last_reply(3, typed[..2], is_sharp: true) == """
+    By 1,000, or to 1,000? Say "raise by 1,000" or "raise to 1,000".
+    > Say 540 or more, "nonsense" or "utter nonsense".
+    """
+  expect last_reply(3, typed[..3], is_sharp: true)
+    .starts_with("You put your hands in your pockets.")
+  expect last_reply(3, typed, is_sharp: true).starts_with("  You: \"4,970.\"\n")
+}
