@@ -48,6 +48,9 @@ type Action =
   | raise_least
   | raise_beyond_least(i8)
   | raise_too_far_to_add
+  | raise_to_beyond_least(i8)
+  | raise_by(u8)
+  | bare_raise_beyond_bid(i8)
   | bid_short_of_limit(i8)
   | bid(u16)
   | call(is_utter: Bool)
@@ -62,6 +65,9 @@ type Rarity =
   | long_bidding
   | no_room_to_raise
   | bid_with_no_room
+  | bare_raise_questioned
+  | bare_raise_refused_first
+  | bare_raise_of_whole_bid
   | call_before_any_bid
   | exact_bid
   | regular_gone
@@ -264,6 +270,9 @@ fn Referee.take_turn(edit self) -> Call? {
     :raise_least => @bid("raise", least)
     :raise_beyond_least(step) => @bid("+{max(10 + Int(step), 0)}", least + max(Int(step), -10))
     :raise_too_far_to_add => @bid("raise {Int.max_value()}", Int.max_value())
+    :raise_to_beyond_least(step) => @bid("raise to {max(least + step, 0)}", max(least + step, 0))
+    :raise_by(step) => @bid("r by {step}", least - 10 + step)
+    :bare_raise_beyond_bid(step) => @bare_raise(max(least - 10 + step, 0))
     :bid_short_of_limit(step) => @bid((@waiting() - step).with_commas(), @waiting() - step)
     :bid(number) => @bid("{number}", number)
     :call(is_utter) => return @call(is_utter)
@@ -331,6 +340,24 @@ fn Referee.bid(edit self, line: Str, number: Int) {
     @screen.read("You: \"{number.with_commas()}.\"")
     @bids.push(Bid { bidder: :you, number })
   }
+}
+
+// You say neither "by" nor "to". Any other refusal comes before the question.
+fn Referee.bare_raise(edit self, number: Int) {
+  standing = @bids.last()?.number else 0
+  is_doubtful = not @bids.is_empty() and number > standing
+  is_allowed = @least_bid() <= standing + number <= @waiting()
+  if is_doubtful and is_allowed {
+    @rarities.add(:bare_raise_questioned)
+    @screen.type_line("raise {number}")
+    figure = number.with_commas()
+    @screen.read("By {figure}, or to {figure}? Say \"raise by {figure}\" or \"raise to {figure}\".")
+    return
+  }
+
+  if is_doubtful { @rarities.add(:bare_raise_refused_first) }
+  if is_allowed and number == standing { @rarities.add(:bare_raise_of_whole_bid) }
+  @bid("raise {number}", standing + number)
 }
 
 fn Referee.call(edit self, is_utter: Bool) -> Call? {
@@ -568,7 +595,7 @@ test "whatever you do, the screen shows a game that keeps the rules" (
 
 // Mostly the least raise, which makes the bidding last.
 fn patient_action(edit rng: Rng) -> Action {
-  match rng.below(23) {
+  match rng.below(26) {
     0 | 1 => :call(rng.chance(0.5))
     2 | 3 => :raise_beyond_least(i8(rng.between(-2, 25)))
     4 => :bid_short_of_limit(i8(rng.between(-1, 20)))
@@ -578,6 +605,9 @@ fn patient_action(edit rng: Rng) -> Action {
     8 => :raise_too_far_to_add
     9 | 10 => :pockets
     11 => :ask_count
+    12 => :raise_to_beyond_least(i8(rng.between(-2, 10)))
+    13 => :raise_by(u8(rng.between(8, 20)))
+    14 => :bare_raise_beyond_bid(i8(rng.between(-1, 12)))
     else => :raise_least
   }
 }

@@ -103,6 +103,59 @@ test "a raise is counted from the last bid" (seed: Int) {
   expect session.respond("+30")[0] == "  You: \"{expected}.\""
 }
 
+// Each way to put a number, and the bids that a player might mean by it.
+fn wordings(number: Int, standing: Int) -> List<(Text, List<Int>)> {
+  (to, by) = (number, standing + number)
+  var lines: List<(Text, List<Int>)> = [
+    ("{number}", [to]),
+    ("bid {number}", [to]),
+    ("+{number}", [by]),
+  ]
+  for verb in ["raise", "r"] {
+    lines.push(("{verb} to {number}", [to]))
+    lines.push(("{verb} by {number}", [by]))
+    lines.push(("{verb} {number}", [to, by]))
+  }
+
+  lines
+}
+
+// A bid that's made is the only legal one that the line could mean. A line is only refused if it
+// means no legal bid or has two meanings, and then nothing changes.
+fn expect_taken_at_word(session: Session, bidding: Bidding, number: Int) {
+  standing = bidding.bids.last()?.number else 0
+  for (line, meanings) in wordings(number, standing) {
+    var tried = copy session
+    said = tried.respond(line).first_where(reply => reply.starts_with("  You: "))
+    legal = meanings.filter(bid => standing + 10 <= bid <= bidding.waiting)
+    if said is none {
+      expect legal.is_empty() or meanings.size > 1
+      expect tried.game.phase == session.game.phase
+    } else {
+      expect not legal.is_empty()
+      for bid in legal { expect said == "  You: \"{bid.with_commas()}.\"" }
+    }
+  }
+}
+
+test "however you put a number, you never make one bid when you may have meant another" (
+  seed: Int,
+  is_sharp: Bool,
+  drawn: u16,
+) {
+  var session = Session.new(seed, is_sharp), lines = 0
+  while not session.is_over() {
+    if session.game.phase is :your_turn(bidding) {
+      for number in [Int(drawn) % 5100, bidding.least_bid(), bidding.waiting] {
+        expect_taken_at_word(session, bidding, number)
+      }
+    }
+
+    _ = session.respond(["r", "r", "n"][lines % 3])
+    lines += 1
+  }
+}
+
 test "whatever is typed, the game can be finished, and every line fits a terminal" (
   seed: Int,
   is_sharp: Bool,
