@@ -22,7 +22,8 @@
    down only by what their own wins pay off.
 9. My hands never lie, and are hidden at two lights at most.
 10. Without `--sharp`, every game plays as it did before there was a sharp game, apart from `count` and
-    its line in the help, and the room that the regulars leave for my first bid.
+    its line in the help, the room that the regulars leave for my first bid, and `raise by`, `raise to`
+    and the question between them.
 11. Asking for the count never costs me my turn, and changes nothing that happens afterwards.
 12. At every light with a bet, I get a turn, and my first turn has room to raise.
 
@@ -33,6 +34,8 @@
 - The regulars don't call until you've bid at that light. Until then, in both kinds of game, a regular's
   bid leaves 10 for each person still to speak, up to and including you. One that would have been higher
   is cut to that limit. Once you've bid, they may bid all who are left.
+- `raise by` and `raise to` aren't understood without a number, or with a sign before it. A bare
+  `raise N` that's questioned changes nothing and shows no hands.
 - In an ordinary game the regulars read no hands, and are swayed by bids, including your bluffs.
 - On bad news, when his lunch is out, the courier bids at least 540, and at least 50 above any
   standing bid, as far as the queue and that limit allow.

@@ -16,8 +16,8 @@ no room to slip back owes the rest, and pays it out of later wins.
 
 | Type | To |
 |-|-|
-| `620` | bid that at least 620 will make it |
-| `+30`, `raise 30` or `r 30` | raise by 30 |
+| `620` or `raise to 620` | bid that at least 620 will make it |
+| `+30`, `raise by 30` or `raise 30` | raise by 30 |
 | `raise` or `r` | raise by the least allowed, which is 10 |
 | `nonsense` or `n` | call the last bid |
 | `utter nonsense` or `u` | call it, and double the stake |
@@ -25,6 +25,10 @@ no room to slip back owes the rest, and pays it out of later wins.
 | `notes` | compare what the regulars' hands did with what they turned out to know |
 | `count` | list the mishaps that haven't been in a traffic report yet, since none comes up twice |
 | `queue`, `help`, `quit` | see where everyone stands, read the rules, or get off and walk |
+
+`r` will do for `raise`. A bare `raise N` raises by N, unless a bid stands and N is more than that bid.
+Then it's refused, you're asked whether you meant "by" or "to", and it's still your turn. Any other
+refusal of that raise comes first. `+N` is never questioned.
 
 Mouths may lie, but hands don't. Some gestures mean nothing, and the rest mean the same in every game.
 

@@ -4,6 +4,7 @@ import ./bidding { Scorn, least_raise }
 pub type Command =
   | bid(Int)
   | raise(Int)
+  | bare_raise(Int)  // With a number, but with neither "by" nor "to".
   | call(Scorn)
   | pockets
   | show_queue
@@ -19,7 +20,9 @@ pub fn parse(line: Str) -> Command {
     ["n" | "nonsense" | "call"] => :call(:plain)
     ["u" | "utter"] | ["utter", "nonsense"] => :call(:utter)
     ["r" | "raise"] => :raise(least_raise)
-    ["r" | "raise", word] => :raise(parse_number(word) else return :unknown)
+    ["r" | "raise", word] => :bare_raise(parse_number(word) else return :unknown)
+    ["r" | "raise", "by", word] => :raise(parse_number(word) else return :unknown)
+    ["r" | "raise", "to", word] => :bid(parse_number(word) else return :unknown)
     ["p" | "pockets"] => :pockets
     ["queue"] => :show_queue
     ["notes"] => :show_notes
@@ -46,8 +49,14 @@ test parse {
   "+30"                  => :raise(30)
   "r"                    => :raise(10)
   "raise"                => :raise(10)
-  "r 1,000"              => :raise(1000)
-  "raise 30"             => :raise(30)
+  "r 1,000"              => :bare_raise(1000)
+  "raise 30"             => :bare_raise(30)
+  "raise by 30"          => :raise(30)
+  "R to 1,200!"          => :bid(1200)
+  "raise by"             => :unknown
+  "raise to"             => :unknown
+  "raise to +30"         => :unknown
+  "to 620"               => :unknown
   "n"                    => :call(:plain)
   "call"                 => :call(:plain)
   "Nonsense!"            => :call(:plain)
@@ -89,5 +98,9 @@ test "every way to write a raise reads its amount alike, even one that's no numb
   digits = "{number}"
   odd = "{number}{letter}0"
   amount = each(digits, digits.with_commas(), "-{number}", "+{number}", odd)
-  expect parse("{each("raise", "r", " Raise ")} {amount}") == parse("+{amount}")
+  verb = each("raise", "r", " Raise ")
+  plus = parse("+{amount}")
+  expect parse("{verb} by {amount}") == plus
+  expect parse("{verb} {amount}") == if plus is :raise(step) { :bare_raise(step) } else { plus }
+  expect parse("{verb} to {amount}") == if plus is :raise(step) { :bid(step) } else { plus }
 }

@@ -53,6 +53,11 @@ pub fn Session.respond(edit self, line: Str) -> List<Text> {
     game.phase is :your_turn(bidding) and means(commands.parse(line), move, bidding)
   }
 
+  // A bare "raise 620" never bids more than 620 when 620 itself could have been bid.
+  claim if old @game.phase is :your_turn(bidding) and commands.parse(line) is :bare_raise(number) {
+    bidding.bids.is_empty() or not is_legal(:bid(number), bidding) or identical(@game, old @game)
+  }
+
   claim before Game.pocket_hands(_) { commands.parse(line) is :pockets }
 
   // Asking for the count changes nothing at all, at your turn or between lights.
@@ -80,6 +85,8 @@ spec fn is_legal(command: Command, bidding: Bidding) -> Bool {
   match command {
     :bid(number) => standing + 10 <= number <= bidding.waiting
     :raise(step) => 10 <= step <= bidding.waiting - standing
+    :bare_raise(step) =>
+      10 <= step <= bidding.waiting - standing and (bidding.bids.is_empty() or step <= standing)
     :call(_) => bidding.bids.size > 0
     else => false
   }
@@ -97,8 +104,8 @@ spec fn has_moved_on(before: Game, after: Game, earlier: Bidding) -> Bool {
 spec fn means(command: Command, move: Move, bidding: Bidding) -> Bool {
   standing = bidding.bids.last()?.number else 0
   match move {
-    :bid(number) =>
-      command == :bid(number) or (command is :raise(step) and number == standing + step)
+    :bid(number) => command == :bid(number)
+      or (command is :raise(step) | :bare_raise(step) and number == standing + step)
     :call(scorn) => command == :call(scorn)
   }
 }
@@ -114,8 +121,11 @@ fn Session.advance(edit self, command: Command) -> List<Text> {
   :your_turn(bidding) = @game.phase else return @tell(@game.next_light())
   move: Move = match command {
     :bid(number) => :bid(number)
-    :raise(step) => :bid(step.checked_add(bidding.bids.last()?.number else 0)
-      else return [explain(bidding.out_of_reach())])
+    :bare_raise(number) if is_doubtful(number, bidding) => return [ask_by_or_to(number)]
+    :raise(step) | :bare_raise(step) => :bid(
+      step.checked_add(bidding.bids.last()?.number else 0)
+        else return [explain(bidding.out_of_reach())]
+    )
     :call(scorn) => :call(scorn)
     :pockets if @game.is_sharp => return [@pocket_hands()]
     else => return ["Nobody caught that over the traffic. Type \"help\" for what you can say."]
@@ -123,6 +133,17 @@ fn Session.advance(edit self, command: Command) -> List<Text> {
 
   events = @game.play(move) catch refusal { return [explain(refusal)] }
   @tell(events)
+}
+
+// A number that's above the standing bid may be meant as the new bid. If it's too much to raise by,
+// that's refused in the usual way.
+fn is_doubtful(number: Int, bidding: Bidding) -> Bool {
+  bidding.bids.last() is some(bid) and bid.number < number <= bidding.waiting - bid.number
+}
+
+fn ask_by_or_to(number: Int) -> Text {
+  figure = number.with_commas()
+  "By {figure}, or to {figure}? Say \"raise by {figure}\" or \"raise to {figure}\"."
 }
 
 fn Session.pocket_hands(edit self) -> Text {
