@@ -315,3 +315,14 @@ test "a raise that's questioned shows no hands, so you can still pocket them" {
     .starts_with("You put your hands in your pockets.")
   expect last_reply(3, typed, is_sharp: true).starts_with("  You: \"4,970.\"\n")
 }
+
+test "a word in quotes is understood, at your turn and between lights" {
+  quoted: List<Str> = [`"queue"`, "", `"help"`, `"nonsense"`, "", `"Utter nonsense".`]
+  plain: List<Str> = ["queue", "", "help", "nonsense", "", "utter nonsense"]
+  for lines in 1..=6 {
+    expect last_reply(3, quoted[..lines]) == last_reply(3, plain[..lines])
+  }
+
+  expect last_reply(3, quoted[..4]).starts_with(`  You: "Nonsense."`)
+  expect last_reply(3, quoted).starts_with(`  You: "Utter nonsense." (Stake doubled.)`)
+}
