@@ -104,3 +104,9 @@ test "every way to write a raise reads its amount alike, even one that's no numb
   expect parse("{verb} {amount}") == if plus is :raise(step) { :bare_raise(step) } else { plus }
   expect parse("{verb} to {amount}") == if plus is :raise(step) { :bid(step) } else { plus }
 }
+
+test "a double quote is read as an exclamation mark is, anywhere in a line" (picks: List<u8>) {
+  pieces = ["!", "!", " ", ".", "+", "30", "r", "to", "utter", "nonsense", "quit"]
+  line = picks.first_items(6).map(pick => pieces[Int(pick) % pieces.size]).join("")
+  expect parse(line.replace("!", "\"")) == parse(line)
+}

@@ -156,6 +156,40 @@ test "however you put a number, you never make one bid when you may have meant a
   }
 }
 
+// What these lines tell you to say or type, with its quotes.
+fn suggestions(lines: [Text]) -> List<Text> {
+  var found = List<Text>()
+  for line in lines.filter(line => line.contains("Say ") or line.contains("Type ")) {
+    if line.starts_with("  ") { continue }  // That's somebody talking.
+    for at, part in line.split('"').list() {
+      if at % 2 == 1 { found.push("\"{part}\"") }
+    }
+  }
+
+  found
+}
+
+test "whatever the game tells you to say is understood, just as it's printed" (
+  seed: Int,
+  is_sharp: Bool,
+) {
+  ending = each("", ".")
+  var session = Session.new(seed, is_sharp), lines = 0, tried = Set<Text>()
+  while not session.is_over() {
+    reply = session.respond(["r", "eh?", "raise 1000", "r", "n"][lines % 5])
+    lines += 1
+    for quoted in suggestions(reply) {
+      var as_printed = copy session, unquoted = copy session
+      answer = as_printed.respond(quoted + ending)
+      expect not answer[0].starts_with("Nobody caught")
+      expect answer == unquoted.respond(quoted.replace("\"", ""))
+      tried.add(quoted)
+    }
+  }
+
+  expect tried.has(`"nonsense"`)
+}
+
 test "whatever is typed, the game can be finished, and every line fits a terminal" (
   seed: Int,
   is_sharp: Bool,
