@@ -22,8 +22,8 @@
    down only by what their own wins pay off.
 9. My hands never lie, and are hidden at two lights at most.
 10. Without `--sharp`, every game plays as it did before there was a sharp game, apart from `count` and
-    its line in the help, the room that the regulars leave for my first bid, and `raise by`, `raise to`
-    and the question between them.
+    its line in the help, the room that the regulars leave for my first bid, `raise by`, `raise to`
+    and the question between them, and lines with double quotes.
 11. Asking for the count never costs me my turn, and changes nothing that happens afterwards.
 12. At every light with a bet, I get a turn, and my first turn has room to raise.
 
@@ -65,6 +65,8 @@
   bad, where "very" is 60 or more. Each runs from the best news to the worst, or says `none`.
 - `count` has no short form, and isn't understood with a number after it.
 - News that's worth 60 cyclists or more, either way, has a different habit from smaller news.
+- In any line, a straight double quote or an exclamation mark is read as a space, and one full stop at
+  the end is ignored.
 - Between lights, any line but `notes`, `count`, `queue`, `help` or `quit` goes on to the next light.
   The end of the input is the same as `quit`.
 - After you win an ordinary game, a line just above the replay line suggests `--sharp`. Quitting while

@@ -15,7 +15,8 @@ pub type Command =
   | unknown
 
 pub fn parse(line: Str) -> Command {
-  words = line.lower_ascii().replace("!", " ").trim().trim_suffix(".").words().list()
+  plain = line.lower_ascii().replace("!", " ").replace("\"", " ")
+  words = plain.trim().trim_suffix(".").words().list()
   match words {
     ["n" | "nonsense" | "call"] => :call(:plain)
     ["u" | "utter"] | ["utter", "nonsense"] => :call(:utter)
