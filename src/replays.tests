@@ -326,3 +326,9 @@ test "a word in quotes is understood, at your turn and between lights" {
   expect last_reply(3, quoted[..4]).starts_with(`  You: "Nonsense."`)
   expect last_reply(3, quoted).starts_with(`  You: "Utter nonsense." (Stake doubled.)`)
 }
+
+test "the last cyclist in the queue is waiting in the singular" {
+  typed = calls_and_raises(17)
+  expect last_reply(600, typed).contains("\n4,999 have crossed and 1 is waiting.\n")
+  expect last_reply(600, typed + ["queue"]).starts_with("4,999 have crossed and 1 is waiting.\n")
+}
