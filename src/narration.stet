@@ -153,9 +153,8 @@ fn outcome(settlement: Settlement) -> List<Text> {
 }
 
 pub fn standings(queue: Queue) -> List<Text> {
-  var lines: List<Text> = [
-    "{queue.crossed.with_commas()} have crossed and {queue.waiting.with_commas()} are waiting.",
-  ]
+  still_here = queue.waiting.with_noun("is", "are")
+  var lines: List<Text> = ["{queue.crossed.with_commas()} have crossed and {still_here} waiting."]
   for person in queue.order() {
     place = if queue.is_waiting(person) {
       "{ordinal(queue.position(person) - queue.crossed)} in the queue"

@@ -535,7 +535,8 @@ fn Referee.read_crossings(edit self, through: Int) {
 }
 
 fn Referee.read_standings(edit self) {
-  @screen.read("{@crossed.with_commas()} have crossed and {@waiting().with_commas()} are waiting.")
+  @screen.read("{@crossed.with_commas()} have crossed and {@waiting().with_commas()}")
+  @screen.read(if @waiting() == 1 { "is waiting." } else { "are waiting." })
   for player in @order() {
     position = @position(player)
     @screen.read(
