@@ -75,6 +75,7 @@ test "a bet's outcome says who moved, and how far" {
     "You would slip back, but there is no more back.",
   ]
   expect outcome_of(600, 20, 20)[0].contains("exactly right")
+  expect outcome_of(1600, 20, 20)[0] == "The bid of 600 was good, with 1,000 to spare."
 }
 
 test "a winner's gain is left out only if the whole stake went on their debt and there was none" {

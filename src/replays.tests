@@ -332,3 +332,9 @@ test "the last cyclist in the queue is waiting in the singular" {
   expect last_reply(600, typed).contains("\n4,999 have crossed and 1 is waiting.\n")
   expect last_reply(600, typed + ["queue"]).starts_with("4,999 have crossed and 1 is waiting.\n")
 }
+
+test "a bid that's out by thousands has a comma in its margin" {
+  expect last_outcome(3, ["", "5000"]).starts_with("The bid of 5,000 was nonsense, by 4,399.\n")
+  expect last_reply(3, ["", "pockets", "r by 4,440"], is_sharp: true)
+    .contains("\nThe bid of 4,970 was nonsense, by 4,369.\n")
+}
