@@ -23,7 +23,7 @@
 9. My hands never lie, and are hidden at two lights at most.
 10. Without `--sharp`, every game plays as it did before there was a sharp game, apart from `count` and
     its line in the help, the room that the regulars leave for my first bid, `raise by`, `raise to`
-    and the question between them, lines with double quotes, and "1 is waiting".
+    and the question between them, lines with double quotes, "1 is waiting", and the comma in a margin.
 11. Asking for the count never costs me my turn, and changes nothing that happens afterwards.
 12. At every light with a bet, I get a turn, and my first turn has room to raise.
 

@@ -121,9 +121,9 @@ fn outcome(settlement: Settlement) -> List<Text> {
   ruling = if margin == 0 {
     "was exactly right, which is considered showing off"
   } else if margin > 0 {
-    "was good, with {margin} to spare"
+    "was good, with {margin.with_commas()} to spare"
   } else {
-    "was nonsense, by {-margin}"
+    "was nonsense, by {(-margin).with_commas()}"
   }
 
   reward = if gained == 0 {

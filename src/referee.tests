@@ -477,9 +477,9 @@ fn Referee.read_outcome(edit self, call: Call, through: Int) {
     @rarities.add(:exact_bid)
     @screen.read("exactly right, which is considered showing off.")
   } else if through > number {
-    @screen.read("good, with {through - number} to spare.")
+    @screen.read("good, with {(through - number).with_commas()} to spare.")
   } else {
-    @screen.read("nonsense, by {number - through}.")
+    @screen.read("nonsense, by {(number - through).with_commas()}.")
   }
 
   (winner, loser) = if through >= number { (bidder, call.caller) } else { (call.caller, bidder) }
