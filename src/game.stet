@@ -303,12 +303,14 @@ fn Game.let_regulars_speak(edit self, take bidding: Bidding) -> List<Event> {
   proved require is_among(bidding, @queue)
     and are_dealt_to(@secrets, @queue)
     and @phase is not :over
+  proved require have_you_bid(bidding) or leaves_you_room(bidding)
   proved require if @is_sharp and @your_hands.exposure is :unseen {
     every bid in bidding.bids { bid.bidder != :you }
   }
 
   claim @light == old @light + if @phase is :your_turn(_) { 0 } else { 1 }
   claim every event in result { @bears_out(event, old self) }
+  claim if not have_you_bid(old bidding) { @phase is :your_turn(later) and later.can_raise() }
   claim @follows_from(result, old bidding.bids, old @queue)
   claim @tells_of_every_move(result, old @queue)
   claim @keeps_track_of_hands(result, old @your_hands.exposure, old self) and shows_nothing(result)
@@ -331,6 +333,9 @@ fn Game.let_regulars_speak(edit self, take bidding: Bidding) -> List<Event> {
     decreases bidding.waiting - (bidding.bids.last()?.number else 0)
     invariant every event in events { event is :bid(_) }
     invariant bidding.bids == old bidding.bids + bids_in(events)
+    invariant bidding.players.has(:you)
+    invariant have_you_bid(bidding) == have_you_bid(old bidding)
+    invariant have_you_bid(bidding) or leaves_you_room(bidding)
 
     effect = @spotted_by(regular.person).effect
     move = tactics.choose(regular, effect, bidding, @rng.next(), readings)
@@ -434,6 +439,21 @@ spec fn is_among(bidding: Bidding, queue: Queue) -> Bool {
   bidding.players == queue.still_waiting()
     and bidding.waiting == queue.waiting
     and queue.waiting > 600
+}
+
+spec fn have_you_bid(bidding: Bidding) -> Bool {
+  any bid in bidding.bids { bid.bidder == :you }
+}
+
+// Your first turn is still to come, and everyone up to and including you could raise by 10.
+spec fn leaves_you_room(bidding: Bidding) -> Bool {
+  standing = bidding.bids.last()?.number else 0
+  every seat, person in bidding.players {
+    if person == :you {
+      bidding.bids.size <= seat
+        and standing + 10 * (seat + 1 - bidding.bids.size) <= bidding.waiting
+    }
+  }
 }
 
 // Everyone who is waiting has one secret, and nobody else has any.
