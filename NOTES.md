@@ -1,9 +1,9 @@
 # Notes
 
 ## Open questions about the spec
-- Should `count` leave out your own mishap while the light is still red? The ticket's cases only ask
-  between lights. It stays listed for now, since the tally that `count` replaces was kept from the
-  traffic reports. The regulars' have to stay listed until then, by rule 5.
+- Should the traffic report have commas too? In about one game in 8,000, a thousand get through, and it
+  says "= 1010". To see it, use `--seed 3373`, and type `n` and `r` alternately until light 4 has changed.
+  It stays that way for now, since rule 10 gave way only for the comma in a margin.
 
 ## Rules that must always hold
 1. Those who have crossed and those still waiting always total five thousand. Nobody shares a place,
@@ -67,6 +67,7 @@
 - News that's worth 60 cyclists or more, either way, has a different habit from smaller news.
 - In any line, a straight double quote or an exclamation mark is read as a space, and one full stop at
   the end is ignored.
+- A bet's margin has commas, as in "by 4,399", and the standings say "1 is waiting" of the last cyclist.
 - Between lights, any line but `notes`, `count`, `queue`, `help` or `quit` goes on to the next light.
   The end of the input is the same as `quit`.
 - After you win an ordinary game, a line just above the replay line suggests `--sharp`. Quitting while

@@ -10,9 +10,13 @@ losers slip back, and you win by crossing before all three. A game is about nine
     tmp/main --seed 3    # the same game every time
     tmp/main --sharp     # the regulars read hands too, including yours
 
+Leave by `quit` or Ctrl-D to be told the seed, so that you can replay the game. Ctrl-C stops it at once,
+without the seed.
+
 Take turns raising the number until somebody calls it nonsense. The bidder wins if at least that many
 get through. The stake is 20 places at the first light, and 20 more at each one after it. A loser with
-no room to slip back owes the rest, and pays it out of later wins.
+no room to slip back owes the rest, and pays it out of later wins. Whenever there's a bet, the regulars
+leave you a turn, with room to raise.
 
 | Type | To |
 |-|-|
@@ -47,12 +51,15 @@ printing the replies are only tested. So is what a line does between lights, unl
 - **The report.** Its total is the usual flow plus every secret's effect, less any room that went
   unused because the queue ran out. Exactly that many cross. It's at least 120, or all who are left.
 - **Your turn.** A bid is accepted exactly when it raises by 10 or more and is no more than the number
-  waiting. A legal move is made as you gave it, "utter" included. Any other line leaves the game as it
-  was, except that `pockets` may hide your hands in a sharp game. The rules find the true reason to
-  refuse a bid: too low, too high, or no room to raise. Passing that reason on to you is only tested.
+  waiting. A legal move is made as you gave it, "utter" included, unless it's a bare `raise N` with N
+  above a standing bid. That and any other line leave the game as it was, except that `pockets` may hide
+  your hands in a sharp game. The rules find the true reason to refuse a bid: too low, too high, or no
+  room to raise. Passing that reason on to you, or else asking "by" or "to", is only tested.
 - **The bidding.** There's a stake exactly when more than 600 are waiting, with a regular among them.
-  Those who are waiting speak in turn, front first. The regulars only choose legal moves, and don't
-  call until you've bid, unless there's no room to raise.
+  Whenever there is, you get a turn, and your first turn has room to raise. Those who are waiting speak
+  in turn, front first. The regulars only choose legal moves. Until you've bid they don't call, and
+  leave 10 for each person still to speak, up to and including you. It's only tested that a bid is cut
+  no further than that, and that they may bid all who are left once you've bid.
 - **The bet.** When there's a stake, the light doesn't change until somebody calls. The call is on the
   last bid that was announced, and the bet is always settled. The bidder wins if at least that many
   cross, and otherwise the caller does.
@@ -67,7 +74,8 @@ printing the replies are only tested. So is what a line does between lights, unl
 - **Habits.** Whenever there's a stake, every regular who is waiting shows their hands. They show the
   habit that goes with their own secret, if they have one for such news, and no other habit. A habit
   depends only on whether the news is good or bad, and large or small, and is the same in every game.
-  On bad news the courier bids at least 540 and raises by at least 50, as far as the queue allows.
+  On bad news the courier bids at least 540 and raises by at least 50, as far as the queue and the room
+  that he has to leave you allow.
 - **Secrets.** However long the bidding, the code that chooses a regular's move is given that
   regular's own secret, and the bidding is given the move that it chose. It's only tested that their
   call then stays plain or "utter", as they chose. The red light shows you your own secret, which is
@@ -96,14 +104,16 @@ printing the replies are only tested. So is what a line does between lights, unl
   secret, the gestures, stakes, bids, refusals, reports, places, debts, notebook, count and ending, in
   both kinds of game, with your hands and pockets in a sharp one. It fails on any extra line during
   play. Other tests check that the program prints just what the referee reads.
+- **That you're taken at your word.** No wording of a number makes one bid when it could have meant
+  another legal one, and whatever the game tells you to say is understood, quotes and all.
 - **That a secret leaks in no other way,** such as through the random numbers. Tests swap one secret,
   at the deal and at each of your turns. Swapping yours must change nothing else before the green,
   and swapping a regular's must change only their hands, until they themselves say something different.
   In a sharp game, that's tested at the deal: of any swap of yours while they can't read you, and of
   anyone's for news that looks the same.
 - That news which is read counts as 85 or 33, and that a sharp call is "utter" from 31 over the estimate.
-- **That an ordinary game plays as it did** before `--sharp` and `count`. test/ordinary.sh has a
-  checksum of 200.
+- **That an ordinary game plays as it did** before `--sharp`, apart from the changes that rule 10 in
+  NOTES.md lists. test/ordinary.sh has a checksum of 200.
 - That fidgets mean nothing, and that mishaps and small talk aren't repeated.
 - That no game lasts until the forty mishaps run out, which the count relies on.
 - **Skill pays.** In 400 simulated games each, a player who reads hands wins about four in five, one

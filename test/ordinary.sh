@@ -1,6 +1,7 @@
 #!/bin/sh
-# Without --sharp, every game plays as it did before there was a sharp game. The checksum was taken
-# from that program. Take a new one only when the ordinary game is meant to change.
+# Without --sharp, these games play as they did before there was a sharp game. The checksum was taken
+# from that program. Take a new one only when the ordinary game is meant to change. Rule 10 in
+# NOTES.md lists what has changed since, and of that, these games meet only the help's line for count.
 set -eu
 
 awk 'BEGIN {
