@@ -112,8 +112,7 @@ printing the replies are only tested. So is what a line does between lights, unl
   In a sharp game, that's tested at the deal: of any swap of yours while they can't read you, and of
   anyone's for news that looks the same.
 - That news which is read counts as 85 or 33, and that a sharp call is "utter" from 31 over the estimate.
-- **That an ordinary game plays as it did** before `--sharp`, apart from the changes that rule 10 in
-  NOTES.md lists. test/ordinary.sh has a checksum of 200.
+- **That an ordinary game doesn't change.** test/ordinary.sh has a checksum of 200 whole games.
 - That fidgets mean nothing, and that mishaps and small talk aren't repeated.
 - That no game lasts until the forty mishaps run out, which the count relies on.
 - **Skill pays.** In 400 simulated games each, a player who reads hands wins about four in five, one
