@@ -1,26 +1,8 @@
 // Passages from particular games, word for word.
-import ./session { Session }
-
-// All that's printed in reply to the last of these lines.
-fn last_reply(seed: Int, typed: [Str], is_sharp: Bool = false) -> Text {
-  var session = Session.new(seed, is_sharp), reply = List<Text>()
-  for line in typed { reply = session.respond(line) }
-  reply.join("\n")
-}
-
-// The outcome of the bet that the last of these lines ends, and the standings after it.
-fn last_outcome(seed: Int, typed: [Str]) -> Text {
-  last_reply(seed, typed)
-    .split_text("\n\n")
-    .list()
-    .filter(paragraph => {
-      paragraph.starts_with("The bid of") or paragraph.contains("have crossed")
-    })
-    .join("\n\n")
-}
+import ./replays/replay { replay }
 
 test "a loser near the back slips as far as they can, and owes the rest" {
-  expect last_outcome(3, ["", "r"]) == """
+  expect replay(3, ["", "r"]).last_outcome() == """
     The bid of 590 was good, with 11 to spare.
     The courier is waved forward 20 places.
     The nurse slips back 1 place.
@@ -35,7 +17,7 @@ test "a loser near the back slips as far as they can, and owes the rest" {
 }
 
 test "a win pays off a debt, and the rest of it moves you forward" {
-  expect last_outcome(3, ["", "n", "", "u"]) == """
+  expect replay(3, ["", "n", "", "u"]).last_outcome() == """
     The bid of 570 was nonsense, by 79.
     You pay off 20 places.
     You are waved forward 60 places.
@@ -51,7 +33,7 @@ test "a win pays off a debt, and the rest of it moves you forward" {
 }
 
 test "a win that all goes on a debt still gains the place of a loser who slips past" {
-  expect last_outcome(33, ["", "u", "", "u", "", "n"]) == """
+  expect replay(33, ["", "u", "", "u", "", "n"]).last_outcome() == """
     The bid of 630 was nonsense, by 64.
     You pay off 60 places.
     You are waved forward 1 place.
@@ -67,7 +49,7 @@ test "a win that all goes on a debt still gains the place of a loser who slips p
 }
 
 test "a win that all goes on a debt and gains nothing is only told as a payment" {
-  expect last_outcome(39, ["", "u", "", "500", "n", "", "500", "n"]) == """
+  expect replay(39, ["", "u", "", "500", "n", "", "500", "n"]).last_outcome() == """
     The bid of 590 was good, with 96 to spare.
     The nurse pays off 60 places.
     You slip back 60 places.
@@ -82,7 +64,7 @@ test "a win that all goes on a debt and gains nothing is only told as a payment"
 
 test "debtors cross like anyone else, and what they owed lapses" {
   typed: List<Str> = ["", "570", "", "680", "", "551", "", "943", "", "u", "", "620", "", "537"]
-  expect last_outcome(108, typed) == """
+  expect replay(108, typed).last_outcome() == """
     The bid of 640 was nonsense, by 124.
     The actuary pays off 135 places.
     The actuary is waved forward 5 places.
@@ -95,7 +77,7 @@ test "debtors cross like anyone else, and what they owed lapses" {
       The nurse    459th in the queue, owing 138
       The courier  460th in the queue, owing 237
     """
-  expect last_reply(108, typed + [""]).contains("""
+  expect replay(108, typed + [""]).last_reply().contains("""
     You cross the line.
     The actuary crosses the line.
     The nurse crosses the line.
@@ -107,26 +89,29 @@ test "debtors cross like anyone else, and what they owed lapses" {
       The nurse    crossed 4,999th
       The courier  crossed 5,000th
     """)
-  expect last_reply(108, typed + [""])
+  expect replay(108, typed + [""])
+    .last_reply()
     .ends_with("it is all\nyours.\n(They were going easy on you. Try --sharp.)")
 }
 
 test "\"raise 30\" bids 30 more, and \"raise 9\" is refused as too low" {
-  expect last_reply(3, ["", "raise 9"]).starts_with("You have to say at least 570.\n")
-  expect last_reply(3, ["", "raise 9", "raise 30"]).starts_with("  You: \"590.\"\n")
+  expect replay(3, ["", "raise 9"]).last_reply().starts_with("You have to say at least 570.\n")
+  expect replay(3, ["", "raise 9", "raise 30"]).last_reply().starts_with("  You: \"590.\"\n")
 }
 
 test "with no room to raise, a bid is refused because the next would be more than are left" {
-  earlier: List<Str> = ["646", "423", "480", "678", "481", "655", "697", "726"]
-  typed = earlier.flat_map(bid => ["", bid]) + [each("100", "r 15", "5000")]
-  expect last_reply(8980, typed) == """
+  typed: List<Str> = [
+    "", "646", "", "423", "", "480", "", "678",
+    "", "481", "", "655", "", "697", "", "726",
+  ]
+  expect replay(8980, typed + [each("100", "r 15", "5000")]).last_reply() == """
     The next bid would be at least 766, and only 760 are left.
     > There's no room to raise. Say "nonsense" or "utter nonsense".
     """
 }
 
 test "the courier opens boldly when his lunch is out" {
-  reply = last_reply(3, ["", "r", ""])
+  reply = replay(3, ["", "r", ""]).last_reply()
   expect reply.contains("unwraps a long lunch")
   expect reply.contains("""
     The stake is 40 places. Bidding order: courier, actuary, you, nurse.
@@ -135,20 +120,21 @@ test "the courier opens boldly when his lunch is out" {
 }
 
 test "quitting while you're ahead isn't a win" {
-  expect last_reply(3, ["", "n", "", "u", "quit"]) == "You get off and walk. It is much quicker."
+  expect replay(3, ["", "n", "", "u", "quit"]).last_reply()
+    == "You get off and walk. It is much quicker."
 }
 
 test "an ordinary game doesn't understand pockets, and second place earns no challenge" {
-  expect last_reply(201, ["", each("pockets", "p")]).starts_with("Nobody caught that")
+  expect replay(201, ["", each("pockets", "p")]).last_reply().starts_with("Nobody caught that")
   typed: List<Str> = ["", "pockets", "p", "u", "", "u", "", "u", "", "u", "", "u", "", "u", "", "u"]
-  expect last_reply(201, typed + ["", ""]).ends_with("""
+  expect replay(201, typed + ["", ""]).last_reply().ends_with("""
     SECOND OF FOUR. Only the courier crossed before you, and is being gracious
     about it, at length.
     """)
 }
 
 test "before the first light, the count lists all forty" {
-  expect last_reply(3, ["count"]) == """
+  expect replay(3, ["count"]).last_reply() == """
     Mishaps that haven't come up yet: 40 of 40.
       Very good  +118, +107, +96, +89, +83, +77, +71, +66, +62
       Good       +57, +52, +47, +43, +38, +34, +29, +24, +19, +14, +9
@@ -161,7 +147,7 @@ test "before the first light, the count lists all forty" {
 
 test "a sharp game has the count too, and asking again gives the same" {
   typed: List<Str> = ["", "568", "count", " Count! ", "help", "", "551", "count"]
-  expect last_reply(77, typed[..each(3, 4)], is_sharp: true) == """
+  expect replay(77, typed[..each(3, 4)], is_sharp: true).last_reply() == """
     Mishaps that haven't come up yet: 36 of 40.
       Very good  +118, +107, +96, +89, +77, +71, +66, +62
       Good       +57, +52, +47, +43, +38, +34, +29, +24, +14, +9
@@ -170,7 +156,7 @@ test "a sharp game has the count too, and asking again gives the same" {
 
     > Press Enter to wait at the red light.
     """
-  expect last_reply(77, typed, is_sharp: true) == """
+  expect replay(77, typed, is_sharp: true).last_reply() == """
     Mishaps that haven't come up yet: 32 of 40.
       Very good  +107, +96, +89, +77, +71, +66, +62
       Good       +57, +52, +47, +43, +38, +34, +29, +24, +9
@@ -183,7 +169,7 @@ test "a sharp game has the count too, and asking again gives the same" {
 
 test "once all the very good news has gone by, its row says none" {
   typed: List<Str> = ["", "u", "", "u", "", "u", "", "480", "u", "", "u", "", "u", "count"]
-  expect last_reply(7, typed) == """
+  expect replay(7, typed).last_reply() == """
     Mishaps that haven't come up yet: 16 of 40.
       Very good  none
       Good       +52, +43, +34, +29, +19, +9
@@ -195,9 +181,11 @@ test "once all the very good news has gone by, its row says none" {
 }
 
 test "mishaps at a light with no bet are counted like any others" {
-  moves: List<Str> = ["641", "666", "622", "u", "u", "659", "627"]
-  typed = moves.flat_map(move => ["", move]) + ["count"]
-  expect last_reply(49, typed) == """
+  typed: List<Str> = [
+    "", "641", "", "666", "", "622",
+    "", "u", "", "u", "", "659", "", "627", "count",
+  ]
+  expect replay(49, typed).last_reply() == """
     Mishaps that haven't come up yet: 12 of 40.
       Very good  +107, +66, +62
       Good       +47
@@ -206,8 +194,8 @@ test "mishaps at a light with no bet are counted like any others" {
 
     > Press Enter to wait at the red light.
     """
-  expect last_reply(49, typed + [""]).contains("nobody will take a bet")
-  expect last_reply(49, typed + ["", "count"]) == """
+  expect replay(49, typed + [""]).last_reply().contains("nobody will take a bet")
+  expect replay(49, typed + ["", "count"]).last_reply() == """
     Mishaps that haven't come up yet: 9 of 40.
       Very good  +107, +62
       Good       +47
@@ -220,7 +208,7 @@ test "mishaps at a light with no bet are counted like any others" {
 
 test "\"c\" and \"count 3\" don't ask for the count" {
   typed: List<Str> = ["c", "u", "count 3", "u", "count", "notes", "count"]
-  expect last_reply(24, typed[..each(5, 7)]) == """
+  expect replay(24, typed[..each(5, 7)]).last_reply() == """
     Mishaps that haven't come up yet: 32 of 40.
       Very good  +118, +107, +96, +71, +66
       Good       +57, +52, +47, +43, +38, +34, +29, +24, +14, +9
@@ -229,31 +217,32 @@ test "\"c\" and \"count 3\" don't ask for the count" {
 
     > Press Enter to wait at the red light.
     """
-  expect last_reply(24, ["", each("c", "count 3")]).starts_with("Nobody caught that")
-}
-
-// "n" and "r" in turn, for this many lines.
-fn calls_and_raises(lines: Size) -> List<Str> {
-  List.filled_by(lines, at => if at % 2 == 0 { "n" } else { "r" })
+  expect replay(24, ["", each("c", "count 3")]).last_reply().starts_with("Nobody caught that")
 }
 
 test "the regulars leave you a bid when they would have bid all who are left" {
-  typed = calls_and_raises(16)
-  expect last_reply(277, typed).ends_with("""
+  typed: List<Str> = [
+    "n", "r", "n", "r", "n", "r", "n", "r",
+    "n", "r", "n", "r", "n", "r", "n", "r",
+  ]
+  expect replay(277, typed).last_reply().ends_with("""
     The stake is 160 places. Bidding order: courier, nurse, actuary, you.
       The courier: "550, mate."
       The nurse: "587. This won't hurt."
       The actuary: "597, all else being equal."
     > Say 607 or more, "nonsense" or "utter nonsense".
     """)
-  expect last_reply(277, typed + ["607"])
+  expect replay(277, typed + ["607"])
+    .last_reply()
     .starts_with("  You: \"607.\"\n  The courier: \"Nonsense. Return to sender.\"\n")
 }
 
 test "the courier's bold bid leaves you room too" {
-  earlier: List<Str> = ["u", "604", "666", "504", "570", "589", "541"]
-  typed = earlier.flat_map(move => ["", move]) + ["u", ""]
-  reply = last_reply(711, typed)
+  typed: List<Str> = [
+    "", "u", "", "604", "", "666", "", "504",
+    "", "570", "", "589", "", "541", "u", "",
+  ]
+  reply = replay(711, typed).last_reply()
   expect reply.contains("The courier unwraps a long lunch")
   expect reply.ends_with("""
     The stake is 160 places. Bidding order: actuary, courier, nurse, you.
@@ -262,17 +251,17 @@ test "the courier's bold bid leaves you room too" {
       The nurse: "Let's try 594, shall we?"
     > Say 604 or more, "nonsense" or "utter nonsense".
     """)
-  expect last_reply(711, typed + ["n"]).contains("The bid of 594 was nonsense, by 36.")
+  expect replay(711, typed + ["n"]).last_reply().contains("The bid of 594 was nonsense, by 36.")
 }
 
 test "a sharp opening bid leaves room for you, but not for those who speak after you" {
   typed: List<Str> = ["", "640", "", "u", "", "608", "n", "", "599", "", "u", "", "u", "", "n", ""]
-  expect last_reply(614, typed, is_sharp: true).ends_with("""
+  expect replay(614, typed, is_sharp: true).last_reply().ends_with("""
     The stake is 160 places. Bidding order: actuary, you, courier, nurse.
       The actuary: "596, all else being equal."
     > Say 606 or more, "nonsense" or "utter nonsense".
     """)
-  expect last_reply(614, typed + ["r"], is_sharp: true).starts_with("""
+  expect replay(614, typed + ["r"], is_sharp: true).last_reply().starts_with("""
       You squeeze your brakes hard.
       You: "606."
       The courier: "Nonsense. Return to sender."
@@ -281,8 +270,7 @@ test "a sharp opening bid leaves room for you, but not for those who speak after
 
 test "a bare raise by more than the standing bid is questioned, and it's still your turn" {
   prompt = `> Say 570 or more, "nonsense" or "utter nonsense".`
-  var session = Session.new(3)
-  _ = session.respond("")
+  var typed: List<Str> = [""]
   for (line, answer) in [
     ("raise 620", `By 620, or to 620? Say "raise by 620" or "raise to 620".`),
     ("r 561", `By 561, or to 561? Say "raise by 561" or "raise to 561".`),
@@ -291,50 +279,67 @@ test "a bare raise by more than the standing bid is questioned, and it's still y
     ("raise by 9", "You have to say at least 570."),
     ("raise to", `Nobody caught that over the traffic. Type "help" for what you can say.`),
   ] {
-    expect session.respond(line) == [answer, prompt]
+    typed.push(line)
+    expect replay(3, typed).last_reply() == "{answer}\n{prompt}"
   }
 
-  expect session.respond("raise to 620")[0] == `  You: "620."`
-  expect session.respond("").last() == `> Say 510 or more, "nonsense" or "utter nonsense".`
-  expect session.respond("raise 500")[0] == `  You: "1,000."`
+  typed += ["raise to 620"]
+  expect replay(3, typed).last_reply().starts_with("  You: \"620.\"\n")
+  typed += [""]
+  expect replay(3, typed)
+    .last_reply()
+    .ends_with("\n> Say 510 or more, \"nonsense\" or \"utter nonsense\".")
+  typed += ["raise 500"]
+  expect replay(3, typed).last_reply().starts_with("  You: \"1,000.\"\n")
 }
 
 test "\"raise by 30\" is understood, and a bare raise isn't questioned when you open" {
-  expect last_reply(5, ["", "raise by 30"]) == last_reply(5, ["", "+30"])
-  expect last_reply(5, ["", "raise by 30", ""]).contains("> You open.")
-  expect last_reply(5, ["", "raise by 30", "", "raise 620"]).starts_with("  You: \"620.\"\n")
+  expect replay(5, ["", "raise by 30"]).last_reply() == replay(5, ["", "+30"]).last_reply()
+  expect replay(5, ["", "raise by 30", ""]).last_reply().contains("> You open.")
+  expect replay(5, ["", "raise by 30", "", "raise 620"])
+    .last_reply()
+    .starts_with("  You: \"620.\"\n")
 }
 
 test "a raise that's questioned shows no hands, so you can still pocket them" {
   typed: List<Str> = ["", "r 1,000", "pockets", "r by 4,440"]
-  expect last_reply(3, typed[..2], is_sharp: true) == """
+  expect replay(3, typed[..2], is_sharp: true).last_reply() == """
     By 1,000, or to 1,000? Say "raise by 1,000" or "raise to 1,000".
     > Say 540 or more, "nonsense" or "utter nonsense".
     """
-  expect last_reply(3, typed[..3], is_sharp: true)
+  expect replay(3, typed[..3], is_sharp: true)
+    .last_reply()
     .starts_with("You put your hands in your pockets.")
-  expect last_reply(3, typed, is_sharp: true).starts_with("  You: \"4,970.\"\n")
+  expect replay(3, typed, is_sharp: true).last_reply().starts_with("  You: \"4,970.\"\n")
 }
 
 test "a word in quotes is understood, at your turn and between lights" {
   quoted: List<Str> = [`"queue"`, "", `"help"`, `"nonsense"`, "", `"Utter nonsense".`]
   plain: List<Str> = ["queue", "", "help", "nonsense", "", "utter nonsense"]
   for lines in 1..=6 {
-    expect last_reply(3, quoted[..lines]) == last_reply(3, plain[..lines])
+    expect replay(3, quoted[..lines]).last_reply() == replay(3, plain[..lines]).last_reply()
   }
 
-  expect last_reply(3, quoted[..4]).starts_with(`  You: "Nonsense."`)
-  expect last_reply(3, quoted).starts_with(`  You: "Utter nonsense." (Stake doubled.)`)
+  expect replay(3, quoted[..4]).last_reply().starts_with(`  You: "Nonsense."`)
+  expect replay(3, quoted).last_reply().starts_with(`  You: "Utter nonsense." (Stake doubled.)`)
 }
 
 test "the last cyclist in the queue is waiting in the singular" {
-  typed = calls_and_raises(17)
-  expect last_reply(600, typed).contains("\n4,999 have crossed and 1 is waiting.\n")
-  expect last_reply(600, typed + ["queue"]).starts_with("4,999 have crossed and 1 is waiting.\n")
+  typed: List<Str> = [
+    "n", "r", "n", "r", "n", "r", "n", "r",
+    "n", "r", "n", "r", "n", "r", "n", "r", "n",
+  ]
+  expect replay(600, typed).last_reply().contains("\n4,999 have crossed and 1 is waiting.\n")
+  expect replay(600, typed + ["queue"])
+    .last_reply()
+    .starts_with("4,999 have crossed and 1 is waiting.\n")
 }
 
 test "a bid that's out by thousands has a comma in its margin" {
-  expect last_outcome(3, ["", "5000"]).starts_with("The bid of 5,000 was nonsense, by 4,399.\n")
-  expect last_reply(3, ["", "pockets", "r by 4,440"], is_sharp: true)
+  expect replay(3, ["", "5000"])
+    .last_outcome()
+    .starts_with("The bid of 5,000 was nonsense, by 4,399.\n")
+  expect replay(3, ["", "pockets", "r by 4,440"], is_sharp: true)
+    .last_reply()
     .contains("\nThe bid of 4,970 was nonsense, by 4,369.\n")
 }

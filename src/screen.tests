@@ -38,4 +38,5 @@ pub fn Screen.read_word(edit self) -> Text { @read_until(" ") }
 
 pub fn Screen.read_rest(edit self) -> Text { replace(edit @unread, "") }
 
-fn flatten(lines: [Text]) -> Text { lines.join(" ").words().list().join(" ") }
+// The words of these lines, with one space between each.
+pub fn flatten(lines: [Text]) -> Text { lines.join(" ").words().list().join(" ") }

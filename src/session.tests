@@ -1,3 +1,5 @@
+import ./screen { flatten }
+
 // The first light, at your first turn. You speak last, so there's a bid to answer.
 fn at_your_turn(seed: Int, is_sharp: Bool = false) -> Session {
   var session = Session.new(seed, is_sharp)
@@ -222,5 +224,3 @@ test "nothing you can ask for names another's secret before the light changes" (
     }
   }
 }
-
-fn flatten(lines: [Text]) -> Text { lines.join(" ").words().list().join(" ") }

@@ -1,23 +1,9 @@
 // The bidding of particular sharp games, word for word. The referee checks the rest of the screen.
-import ./session { Session }
-
-// What's said and done at each light of a sharp game, and what's told about your hands.
-fn table_talk(seed: Int, typed: Str) -> Text {
-  var session = Session.new(seed, is_sharp: true), kept = List<Text>(), is_bidding = false
-  for command in typed.split(',') {
-    for line in session.respond(command) {
-      if line.is_empty() { is_bidding = false }
-      is_about_hands = line.starts_with("If you bid") or line.starts_with("The regulars now")
-      if is_about_hands or (is_bidding and not line.starts_with(">")) { kept.push(line) }
-      if line.starts_with("The stake is") { is_bidding = true }
-    }
-  }
-
-  kept.join("\n")
-}
+import ./replays/replay { replay }
 
 test "your hands show once, with your first accepted bid, and then it's too late to hide them" {
-  expect table_talk(6, "pockets,+5,r,pockets,r,help") == """
+  typed: List<Str> = ["pockets", "+5", "r", "pockets", "r", "help"]
+  expect replay(6, typed, is_sharp: true).table_talk() == """
     If you bid, you will squeeze your brakes hard. They don't know that one yet.
       The actuary: "620, all else being equal."
       The courier: "680. Sign here."
@@ -38,7 +24,8 @@ test "your hands show once, with your first accepted bid, and then it's too late
 }
 
 test "pockets work twice, are spent even on a call, and teach the regulars nothing" {
-  expect table_talk(12, ",pockets,p,r,p,803,,p,n,,p,r,p") == """
+  typed: List<Str> = ["", "pockets", "p", "r", "p", "803", "", "p", "n", "", "p", "r", "p"]
+  expect replay(12, typed, is_sharp: true).table_talk() == """
     If you bid, you will flex your fingers twice. They don't know that one yet.
       The actuary: "560, all else being equal."
       The courier: "610, mate."
@@ -73,7 +60,7 @@ test "pockets work twice, are spent even on a call, and teach the regulars nothi
 }
 
 test "a call shows nothing, and a habit isn't read at the light where it's first seen" {
-  expect table_talk(46, ",n,,628") == """
+  expect replay(46, ["", "n", "", "628"], is_sharp: true).table_talk() == """
     If you bid, you will flex your fingers twice. They don't know that one yet.
       The actuary: "I make it 520."
       The courier: "550, mate."
@@ -93,7 +80,7 @@ test "a call shows nothing, and a habit isn't read at the light where it's first
 }
 
 test "a habit that was learned in one strength is read in the other" {
-  expect table_talk(458, ",580,,520") == """
+  expect replay(458, ["", "580", "", "520"], is_sharp: true).table_talk() == """
     If you bid, you will squeeze your brakes. They don't know that one yet.
       The actuary: "500, all else being equal."
       The courier: "560. Sign here."
@@ -114,7 +101,7 @@ test "a habit that was learned in one strength is read in the other" {
 }
 
 test "with your hands in your pockets, the same bid is believed" {
-  expect table_talk(458, ",580,,p,520") == """
+  expect replay(458, ["", "580", "", "p", "520"], is_sharp: true).table_talk() == """
     If you bid, you will squeeze your brakes. They don't know that one yet.
       The actuary: "500, all else being equal."
       The courier: "560. Sign here."
@@ -137,7 +124,11 @@ test "with your hands in your pockets, the same bid is believed" {
 }
 
 test "a whole sharp game, in which both habits are learned and both pockets are used" {
-  expect table_talk(121, ",685,,594,634,,n,,u,,414,,p,644,,494,534,,p,679,") == """
+  typed: List<Str> = [
+    "", "685", "", "594", "634", "", "n", "", "u", "",
+    "414", "", "p", "644", "", "494", "534", "", "p", "679", "",
+  ]
+  expect replay(121, typed, is_sharp: true).table_talk() == """
     If you bid, you will flex your fingers twice. They don't know that one yet.
       The actuary: "500, all else being equal."
       The courier: "560. Sign here."
