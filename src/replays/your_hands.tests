@@ -1,5 +1,6 @@
-// The bidding of particular sharp games, word for word. The referee checks the rest of the screen.
-import ./replays/replay { replay }
+// Your hands and pockets, and what the regulars learn from them. The referee checks the rest of
+// the screen.
+import ./replay { replay }
 
 test "your hands show once, with your first accepted bid, and then it's too late to hide them" {
   typed: List<Str> = ["pockets", "+5", "r", "pockets", "r", "help"]
@@ -20,6 +21,59 @@ test "your hands show once, with your first accepted bid, and then it's too late
       The courier: "800. Sign here."
       The nurse: "Nonsense. Have you hit your head?"
     The regulars now know what it means when you squeeze your brakes.
+    """
+}
+
+test "a call shows nothing, and a habit isn't read at the light where it's first seen" {
+  expect replay(46, ["", "n", "", "628"], is_sharp: true).table_talk() == """
+    If you bid, you will flex your fingers twice. They don't know that one yet.
+      The actuary: "I make it 520."
+      The courier: "550, mate."
+      The nurse: "Let's try 560, shall we?"
+      You: "Nonsense."
+    If you bid, you will flex your fingers twice. They don't know that one yet.
+      The nurse: "480, my love."
+      The actuary: "I make it 520."
+      The courier: "570. Easy."
+      You flex your fingers twice.
+      You: "628."
+      The nurse: "638, my love."
+      The actuary: "I make it 648."
+      The courier: "Utter nonsense. Return to sender." (Stake doubled.)
+    The regulars now know what it means when you flex your fingers.
+    """
+}
+
+test "a raise that's questioned shows no hands, so you can still pocket them" {
+  typed: List<Str> = ["", "r 1,000", "pockets", "r by 4,440"]
+  expect replay(3, typed[..2], is_sharp: true).last_reply() == """
+    By 1,000, or to 1,000? Say "raise by 1,000" or "raise to 1,000".
+    > Say 540 or more, "nonsense" or "utter nonsense".
+    """
+  expect replay(3, typed[..3], is_sharp: true)
+    .last_reply()
+    .starts_with("You put your hands in your pockets.")
+  expect replay(3, typed, is_sharp: true).last_reply().starts_with("  You: \"4,970.\"\n")
+}
+
+test "a habit that was learned in one strength is read in the other" {
+  expect replay(458, ["", "580", "", "520"], is_sharp: true).table_talk() == """
+    If you bid, you will squeeze your brakes. They don't know that one yet.
+      The actuary: "500, all else being equal."
+      The courier: "560. Sign here."
+      The nurse: "570, my love."
+      You squeeze your brakes.
+      You: "580."
+      The actuary: "590, all else being equal."
+      The courier: "660. Easy."
+      The nurse: "Utter nonsense. Have you hit your head?" (Stake doubled.)
+    The regulars now know what it means when you squeeze your brakes.
+    If you bid, you will squeeze your brakes hard. They know that one.
+      The nurse: "460. This won't hurt."
+      The actuary: "470, all else being equal."
+      You squeeze your brakes hard.
+      You: "520."
+      The courier: "Utter nonsense. Return to sender." (Stake doubled.)
     """
 }
 
@@ -56,47 +110,6 @@ test "pockets work twice, are spent even on a call, and teach the regulars nothi
       The actuary: "600, on balance."
       The courier: "610, mate."
     Too late. They have seen your hands.
-    """
-}
-
-test "a call shows nothing, and a habit isn't read at the light where it's first seen" {
-  expect replay(46, ["", "n", "", "628"], is_sharp: true).table_talk() == """
-    If you bid, you will flex your fingers twice. They don't know that one yet.
-      The actuary: "I make it 520."
-      The courier: "550, mate."
-      The nurse: "Let's try 560, shall we?"
-      You: "Nonsense."
-    If you bid, you will flex your fingers twice. They don't know that one yet.
-      The nurse: "480, my love."
-      The actuary: "I make it 520."
-      The courier: "570. Easy."
-      You flex your fingers twice.
-      You: "628."
-      The nurse: "638, my love."
-      The actuary: "I make it 648."
-      The courier: "Utter nonsense. Return to sender." (Stake doubled.)
-    The regulars now know what it means when you flex your fingers.
-    """
-}
-
-test "a habit that was learned in one strength is read in the other" {
-  expect replay(458, ["", "580", "", "520"], is_sharp: true).table_talk() == """
-    If you bid, you will squeeze your brakes. They don't know that one yet.
-      The actuary: "500, all else being equal."
-      The courier: "560. Sign here."
-      The nurse: "570, my love."
-      You squeeze your brakes.
-      You: "580."
-      The actuary: "590, all else being equal."
-      The courier: "660. Easy."
-      The nurse: "Utter nonsense. Have you hit your head?" (Stake doubled.)
-    The regulars now know what it means when you squeeze your brakes.
-    If you bid, you will squeeze your brakes hard. They know that one.
-      The nurse: "460. This won't hurt."
-      The actuary: "470, all else being equal."
-      You squeeze your brakes hard.
-      You: "520."
-      The courier: "Utter nonsense. Return to sender." (Stake doubled.)
     """
 }
 
@@ -181,4 +194,8 @@ test "a whole sharp game, in which both habits are learned and both pockets are 
       The actuary: "I make it 739."
       The nurse: "Utter nonsense. Have you hit your head?" (Stake doubled.)
     """
+}
+
+test "an ordinary game doesn't understand pockets" {
+  expect replay(201, ["", each("pockets", "p")]).last_reply().starts_with("Nobody caught that")
 }

@@ -1,0 +1,62 @@
+// The ways to put a move, and why one is refused or questioned.
+import ./replay { replay }
+
+test "\"raise 30\" bids 30 more, and \"raise 9\" is refused as too low" {
+  expect replay(3, ["", "raise 9"]).last_reply().starts_with("You have to say at least 570.\n")
+  expect replay(3, ["", "raise 9", "raise 30"]).last_reply().starts_with("  You: \"590.\"\n")
+}
+
+test "\"raise by 30\" is understood, and a bare raise isn't questioned when you open" {
+  expect replay(5, ["", "raise by 30"]).last_reply() == replay(5, ["", "+30"]).last_reply()
+  expect replay(5, ["", "raise by 30", ""]).last_reply().contains("> You open.")
+  expect replay(5, ["", "raise by 30", "", "raise 620"])
+    .last_reply()
+    .starts_with("  You: \"620.\"\n")
+}
+
+test "a bare raise by more than the standing bid is questioned, and it's still your turn" {
+  prompt = `> Say 570 or more, "nonsense" or "utter nonsense".`
+  var typed: List<Str> = [""]
+  for (line, answer) in [
+    ("raise 620", `By 620, or to 620? Say "raise by 620" or "raise to 620".`),
+    ("r 561", `By 561, or to 561? Say "raise by 561" or "raise to 561".`),
+    ("raise 5000", "There are only 5,000 cyclists left. People have counted."),
+    ("raise to 565", "You have to say at least 570."),
+    ("raise by 9", "You have to say at least 570."),
+    ("raise to", `Nobody caught that over the traffic. Type "help" for what you can say.`),
+  ] {
+    typed.push(line)
+    expect replay(3, typed).last_reply() == "{answer}\n{prompt}"
+  }
+
+  typed += ["raise to 620"]
+  expect replay(3, typed).last_reply().starts_with("  You: \"620.\"\n")
+  typed += [""]
+  expect replay(3, typed)
+    .last_reply()
+    .ends_with("\n> Say 510 or more, \"nonsense\" or \"utter nonsense\".")
+  typed += ["raise 500"]
+  expect replay(3, typed).last_reply().starts_with("  You: \"1,000.\"\n")
+}
+
+test "with no room to raise, a bid is refused because the next would be more than are left" {
+  typed: List<Str> = [
+    "", "646", "", "423", "", "480", "", "678",
+    "", "481", "", "655", "", "697", "", "726",
+  ]
+  expect replay(8980, typed + [each("100", "r 15", "5000")]).last_reply() == """
+    The next bid would be at least 766, and only 760 are left.
+    > There's no room to raise. Say "nonsense" or "utter nonsense".
+    """
+}
+
+test "a word in quotes is understood, at your turn and between lights" {
+  quoted: List<Str> = [`"queue"`, "", `"help"`, `"nonsense"`, "", `"Utter nonsense".`]
+  plain: List<Str> = ["queue", "", "help", "nonsense", "", "utter nonsense"]
+  for lines in 1..=6 {
+    expect replay(3, quoted[..lines]).last_reply() == replay(3, plain[..lines]).last_reply()
+  }
+
+  expect replay(3, quoted[..4]).last_reply().starts_with(`  You: "Nonsense."`)
+  expect replay(3, quoted).last_reply().starts_with(`  You: "Utter nonsense." (Stake doubled.)`)
+}
