@@ -42,3 +42,14 @@ test "without a seed, games differ, and the seed that's printed replays one" wit
     expect run_command("--seed {seed}", input: "\nn\n").stdout == games[0]
   })
 }
+
+test "a seed may be negative, but has to be a number" with scenarios {
+  scenarios.run(main, autostart: false, () => {
+    played = run_command("--seed -5 --sharp", input: "\nn\n")
+    expect played.exit_code == 0 and played.stdout.contains("The bid of 570 was nonsense, by 110.")
+    expect played.stdout.ends_with("(To replay this game, use --seed -5 --sharp.)\n")
+
+    refused = run_command("--seed soon")
+    expect refused.exit_code == 2 and refused.stdout == "" and refused.stderr.contains("--seed")
+  })
+}

@@ -1,4 +1,4 @@
-// A bet's outcome, the debts that it leaves and the standings after it.
+// What follows a call: the traffic report, the bet's outcome, the debts and the standings.
 import ./replay { replay }
 
 test "a loser near the back slips as far as they can, and owes the rest" {
@@ -112,4 +112,37 @@ test "the last cyclist in the queue is waiting in the singular" {
   expect replay(600, typed + ["queue"])
     .last_reply()
     .starts_with("4,999 have crossed and 1 is waiting.\n")
+}
+
+test "a bid of all who are left can be exactly right, and a winner at the front gains nothing" {
+  typed: List<Str> = [
+    "", "750", "", "481", "", "745", "", "570", "", "578", "u",
+    "", "451", "", "546", "u", "", "622",
+  ]
+  expect replay(290, typed).last_outcome() == """
+    The bid of 622 was exactly right, which is considered showing off.
+    You win, but can get no nearer the line.
+    The actuary slips back 82 places.
+    The actuary now owes 78 places.
+    You cross the line.
+    The nurse crosses the line.
+    The courier crosses the line.
+    The actuary crosses the line.
+
+    5,000 have crossed and 0 are waiting.
+      You          crossed 4,379th
+      The nurse    crossed 4,998th
+      The courier  crossed 4,999th
+      The actuary  crossed 5,000th
+    """
+}
+
+test "when a thousand get through, the traffic report has no comma" {
+  typed: List<Str> = ["n", "r", "n", "r", "n", "r", "n", "r", "n", "r", "n"]
+  expect replay(3373, typed).last_reply().contains("""
+       +107  nurse    A grandmother overtook. Nobody was prepared to allow it.
+     = 1010           Made the green.
+
+    The bid of 710 was good, with 300 to spare.
+    """)
 }

@@ -60,3 +60,30 @@ test "a word in quotes is understood, at your turn and between lights" {
   expect replay(3, quoted[..4]).last_reply().starts_with(`  You: "Nonsense."`)
   expect replay(3, quoted).last_reply().starts_with(`  You: "Utter nonsense." (Stake doubled.)`)
 }
+
+test "\"bid\", \"?\", \"call\" and \"exit\" are understood" {
+  typed: List<Str> = ["", "bid 620", "", "?", "call", "exit"]
+  expect replay(3, typed[..2]).last_reply().starts_with("  You: \"620.\"\n")
+  expect replay(3, typed[..4]).last_reply() == replay(3, typed[..3] + ["help"]).last_reply()
+  expect replay(3, typed[..5]).last_reply().starts_with("  You: \"Nonsense.\"\n")
+  expect replay(3, typed).last_reply() == "You get off and walk. It is much quicker."
+}
+
+test "when you open, there's nothing to call, and the least bid is 10" {
+  typed: List<Str> = ["", "bid +30", "", "utter", "n", "9", "6,00", "r"]
+  expect replay(5, typed).table_talk() == """
+      The actuary: "470, all else being equal."
+      The courier: "500. Sign here."
+      The nurse: "520. This won't hurt."
+      You: "550."
+      The actuary: "Nonsense. I say so professionally."
+    Nobody has said anything yet, so it can't be nonsense.
+    Nobody has said anything yet, so it can't be nonsense.
+    You have to say at least 10.
+    Nobody caught that over the traffic. Type "help" for what you can say.
+      You: "10."
+      The courier: "500. Sign here."
+      The nurse: "510, my love."
+      The actuary: "I make it 520."
+    """
+}
