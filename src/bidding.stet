@@ -52,7 +52,27 @@ pub fn Bidding.new(take players: Players, waiting: Count) -> Bidding {
 
 pub fn Bidding.turn(self) -> Person { @players[@bids.size % @players.size] }
 
-pub fn Bidding.least_bid(self) -> Int { (@bids.last()?.number else 0) + least_raise }
+// The number to beat, which is 0 until somebody opens.
+pub fn Bidding.standing_bid(self) -> Count {
+  claim result == @spec_standing_bid()
+
+  @bids.last()?.number else 0
+}
+
+pub fn Bidding.has_bid(self, person: Person) -> Bool {
+  claim result == @spec_has_bid(person)
+
+  @bids.any(bid => bid.bidder == person)
+}
+
+// Claims use these in place of the two above, so that a slip in the code can't change them too.
+pub spec fn Bidding.spec_standing_bid(self) -> Int { @bids.last()?.number else 0 }
+
+pub spec fn Bidding.spec_has_bid(self, person: Person) -> Bool {
+  any bid in @bids { bid.bidder == person }
+}
+
+pub fn Bidding.least_bid(self) -> Int { @standing_bid() + least_raise }
 
 pub fn Bidding.can_raise(self) -> Bool { @least_bid() <= @waiting }
 
@@ -65,12 +85,12 @@ pub fn Bidding.out_of_reach(self) -> Refusal {
 pub fn Bidding.play(edit self, move: Move) -> Bet? {
   claim if fails { identical(self, old self) }
   claim match move {
-    :bid(number) => succeeds == (((old @bids).last()?.number else 0) + 10 <= number <= @waiting)
+    :bid(number) => succeeds == ((old self).spec_standing_bid() + 10 <= number <= @waiting)
     :call(_) => succeeds == (@bids.size > 0)
   }
 
   // The reason that's given is true of this move. Too high or too low means that another would do.
-  spec next = ((old @bids).last()?.number else 0) + 10
+  spec next = (old self).spec_standing_bid() + 10
   claim if fails Refusal.too_high(most) {
     move is :bid(number) and most == @waiting and next <= most < number
   }

@@ -8,6 +8,14 @@ test "turns go round until somebody calls" {
     == Bet { bid: Bid { bidder: :you, number: 600 }, caller: :actuary, scorn: :utter }
 }
 
+test "the standing bid is the last one, and only those who have spoken have bid" {
+  var bidding = three_players()
+  expect bidding.standing_bid() == 0 and not bidding.has_bid(:actuary)
+  for number in [500, 510] { _ = bidding.play(:bid(number)) }
+  expect bidding.standing_bid() == 510
+  expect Person.all.filter(person => bidding.has_bid(person)) == [:nurse, :actuary]
+}
+
 test "a refused move says why" {
   var bidding = three_players()
   expect bidding.play(:call(:plain)) fails :nothing_to_call

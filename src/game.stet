@@ -72,7 +72,7 @@ pub type Game {
   claim @your_hands.exposure is :unseen or (@is_sharp and @phase is :your_turn(_))
   // In a sharp game, you can't have bid without showing them or pocketing them.
   claim if @is_sharp and @phase is :your_turn(bidding) and @your_hands.exposure is :unseen {
-    every bid in bidding.bids { bid.bidder != :you }
+    not bidding.spec_has_bid(:you)
   }
 
 pub fn Game.new(seed: Int, is_sharp: Bool = false) -> Game {
@@ -102,7 +102,7 @@ pub fn Game.next_light(edit self) -> List<Event> {
 
   // At every light with a bet you get a turn, and that first turn has room to raise.
   claim if result.first() is some(:red(scene)) and scene.stake is not none {
-    @phase is :your_turn(bidding) and (bidding.bids.last()?.number else 0) + 10 <= @queue.waiting
+    @phase is :your_turn(bidding) and bidding.spec_standing_bid() + 10 <= @queue.waiting
   }
 
   claim if result.first() is some(:red(scene)) and scene.stake is not none {
@@ -152,7 +152,7 @@ pub fn Game.play(edit self, move: Move) -> List<Event> {
   claim if fails { identical(self, old self) }
   claim old @phase is :your_turn(bidding)
     and succeeds == match move {
-      :bid(number) => (bidding.bids.last()?.number else 0) + 10 <= number <= old @queue.waiting
+      :bid(number) => bidding.spec_standing_bid() + 10 <= number <= old @queue.waiting
       :call(_) => bidding.bids.size > 0
     }
 
@@ -303,14 +303,15 @@ fn Game.let_regulars_speak(edit self, take bidding: Bidding) -> List<Event> {
   proved require is_among(bidding, @queue)
     and are_dealt_to(@secrets, @queue)
     and @phase is not :over
-  proved require have_you_bid(bidding) or leaves_you_room(bidding)
-  proved require if @is_sharp and @your_hands.exposure is :unseen {
-    every bid in bidding.bids { bid.bidder != :you }
-  }
+  proved require bidding.spec_has_bid(:you) or leaves_you_room(bidding)
+  proved require if @is_sharp and @your_hands.exposure is :unseen { not bidding.spec_has_bid(:you) }
 
   claim @light == old @light + if @phase is :your_turn(_) { 0 } else { 1 }
   claim every event in result { @bears_out(event, old self) }
-  claim if not have_you_bid(old bidding) { @phase is :your_turn(later) and later.can_raise() }
+  claim if not (old bidding).spec_has_bid(:you) {
+    @phase is :your_turn(later) and later.can_raise()
+  }
+
   claim @follows_from(result, old bidding.bids, old @queue)
   claim @tells_of_every_move(result, old @queue)
   claim @keeps_track_of_hands(result, old @your_hands.exposure, old self) and shows_nothing(result)
@@ -330,12 +331,12 @@ fn Game.let_regulars_speak(edit self, take bidding: Bidding) -> List<Event> {
   readings = @readings()
   var events = List<Event>()
   while as_regular(bidding.turn()) is some(regular) {
-    decreases bidding.waiting - (bidding.bids.last()?.number else 0)
+    decreases bidding.waiting - bidding.spec_standing_bid()
     invariant every event in events { event is :bid(_) }
     invariant bidding.bids == old bidding.bids + bids_in(events)
     invariant bidding.players.has(:you)
-    invariant have_you_bid(bidding) == have_you_bid(old bidding)
-    invariant have_you_bid(bidding) or leaves_you_room(bidding)
+    invariant bidding.spec_has_bid(:you) == (old bidding).spec_has_bid(:you)
+    invariant bidding.spec_has_bid(:you) or leaves_you_room(bidding)
 
     effect = @spotted_by(regular.person).effect
     move = tactics.choose(regular, effect, bidding, @rng.next(), readings)
@@ -441,17 +442,12 @@ spec fn is_among(bidding: Bidding, queue: Queue) -> Bool {
     and queue.waiting > 600
 }
 
-spec fn have_you_bid(bidding: Bidding) -> Bool {
-  any bid in bidding.bids { bid.bidder == :you }
-}
-
 // Your first turn is still to come, and everyone up to and including you could raise by 10.
 spec fn leaves_you_room(bidding: Bidding) -> Bool {
-  standing = bidding.bids.last()?.number else 0
   every seat, person in bidding.players {
     if person == :you {
       bidding.bids.size <= seat
-        and standing + 10 * (seat + 1 - bidding.bids.size) <= bidding.waiting
+        and bidding.spec_standing_bid() + 10 * (seat + 1 - bidding.bids.size) <= bidding.waiting
     }
   }
 }

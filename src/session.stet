@@ -81,7 +81,7 @@ pub fn Session.respond(edit self, line: Str) -> List<Text> {
 }
 
 spec fn is_legal(command: Command, bidding: Bidding) -> Bool {
-  standing = bidding.bids.last()?.number else 0
+  standing = bidding.spec_standing_bid()
   match command {
     :bid(number) => standing + 10 <= number <= bidding.waiting
     :raise(step) => 10 <= step <= bidding.waiting - standing
@@ -102,7 +102,7 @@ spec fn has_moved_on(before: Game, after: Game, earlier: Bidding) -> Bool {
 }
 
 spec fn means(command: Command, move: Move, bidding: Bidding) -> Bool {
-  standing = bidding.bids.last()?.number else 0
+  standing = bidding.spec_standing_bid()
   match move {
     :bid(number) => command == :bid(number)
       or (command is :raise(step) | :bare_raise(step) and number == standing + step)
@@ -122,10 +122,8 @@ fn Session.advance(edit self, command: Command) -> List<Text> {
   move: Move = match command {
     :bid(number) => :bid(number)
     :bare_raise(number) if is_doubtful(number, bidding) => return [ask_by_or_to(number)]
-    :raise(step) | :bare_raise(step) => :bid(
-      step.checked_add(bidding.bids.last()?.number else 0)
-        else return [explain(bidding.out_of_reach())]
-    )
+    :raise(step) | :bare_raise(step) =>
+      :bid(step.checked_add(bidding.standing_bid()) else return [explain(bidding.out_of_reach())])
     :call(scorn) => :call(scorn)
     :pockets if @game.is_sharp => return [@pocket_hands()]
     else => return ["Nobody caught that over the traffic. Type \"help\" for what you can say."]
@@ -138,7 +136,8 @@ fn Session.advance(edit self, command: Command) -> List<Text> {
 // A number that's above the standing bid may be meant as the new bid. If it's too much to raise by,
 // that's refused in the usual way.
 fn is_doubtful(number: Int, bidding: Bidding) -> Bool {
-  bidding.bids.last() is some(bid) and bid.number < number <= bidding.waiting - bid.number
+  standing = bidding.standing_bid()
+  not bidding.bids.is_empty() and standing < number <= bidding.waiting - standing
 }
 
 fn ask_by_or_to(number: Int) -> Text {

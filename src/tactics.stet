@@ -45,7 +45,7 @@ pub fn choose(
   readings: List<Reading>? = none,
 ) -> Move {
   require bidding.waiting > usual_flow
-  require has_bid(bidding, :you) or bidding.least_bid() <= highest_bid(bidding)
+  require bidding.has_bid(:you) or bidding.least_bid() <= highest_bid(bidding)
 
   // A regular only makes moves that the rules allow.
   claim match result {
@@ -54,30 +54,28 @@ pub fn choose(
   }
 
   // You get a say at every light.
-  claim if result is :call(_) {
-    any bid in bidding.bids { bid.bidder == :you }
-  }
+  claim if result is :call(_) { bidding.spec_has_bid(:you) }
 
   // With bad news, which is when his lunch is out, the courier's bids are bold, even his opening
   // one. There's always room for 540, since more than 600 are waiting.
   claim if regular is :courier and effect < 0 and result is :bid(number) {
-    number >= 540 and number >= min((bidding.bids.last()?.number else 0) + 50, highest_bid(bidding))
+    number >= 540 and number >= min(bidding.spec_standing_bid() + 50, highest_bid(bidding))
   }
 
   var rng = random.new(seed)
   expected = estimate(regular, effect, bidding, readings else []) + rng.between(-15, 15)
-  standing = bidding.bids.last()?.number else 0
+  standing = bidding.standing_bid()
   is_bluffing = regular is :courier and effect < 0
 
   if not bidding.bids.is_empty() {
     excess = standing - expected
 
     // The courier will swallow a good deal to get his first bluff in.
-    nerve = if is_bluffing and not has_bid(bidding, regular.person) { 60 } else { 0 }
+    nerve = if is_bluffing and not bidding.has_bid(regular.person) { 60 } else { 0 }
     is_doubtful = excess > temper(regular).patience + nerve
 
     // Waiting for your first bid gives you a say at every light.
-    if not bidding.can_raise() or (is_doubtful and has_bid(bidding, :you)) {
+    if not bidding.can_raise() or (is_doubtful and bidding.has_bid(:you)) {
       outrage = if readings is none { temper(regular).outrage } else { sharp_outrage }
       return :call(if excess > outrage { :utter } else { :plain })
     }
@@ -96,19 +94,15 @@ pub fn choose(
 // Until you've bid, a regular leaves a raise for each person still to speak, up to and including
 // you. After that, they may bid all who are left.
 fn highest_bid(bidding: Bidding) -> Int {
-  claim if has_bid(bidding, :you) { result == bidding.waiting }
+  claim if bidding.spec_has_bid(:you) { result == bidding.waiting }
   claim every seat, person in bidding.players {
-    if person == :you and not has_bid(bidding, :you) {
+    if person == :you and not bidding.spec_has_bid(:you) {
       result == bidding.waiting - 10 * (seat - bidding.bids.size)
     }
   }
 
   your_seat = bidding.players.find(:you) else panic("there's only a bet while you're waiting")
   bidding.waiting - least_raise * max(your_seat - bidding.bids.size, 0)
-}
-
-fn has_bid(bidding: Bidding, person: Person) -> Bool {
-  bidding.bids.any(bid => bid.bidder == person)
 }
 
 // News that's been read counts in full, and takes the place of a guess from that person's bids.
