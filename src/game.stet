@@ -6,7 +6,7 @@ import ./habits { Hands, Reading }
 import ./mishaps { Deck, Mishap }
 import ./people { Person, Regular, as_regular }
 import ./queue { Count, Debt, Queue }
-import ./tactics
+import ./tactics { Mode }
 import ./traffic { Report, Secret, Secrets, usual_flow }
 import ./your_hands { Exposure, Gesture, Habit, PocketRefusal, YourHands, gesture_for }
 
@@ -280,12 +280,12 @@ fn Game.show_your_hands(edit self) -> Gesture? {
   if @is_sharp and @your_hands.show(gesture) { gesture } else { none }
 }
 
-// What the regulars can read from the hands at this light, or none if they aren't watching.
-fn Game.readings(self) -> List<Reading>? {
-  claim @are_fair(result)
+// The kind of game, with what the regulars can read from the hands at this light.
+fn Game.mode(self) -> Mode {
+  claim @reads_fairly(result)
 
-  if not @is_sharp { return none }
-  @secrets.filter_map(secret => @read_hands_of(secret))
+  if not @is_sharp { return :ordinary }
+  :sharp(@secrets.filter_map(secret => @read_hands_of(secret)))
 }
 
 // The regulars know each other's habits, so they read each other from the first light.
@@ -319,7 +319,7 @@ fn Game.let_regulars_speak(edit self, take bidding: Bidding) -> List<Event> {
   // The regulars don't peek. Each move is chosen from the speaker's own secret, what has been said
   // aloud and what they can read from hands, and is then made as it was chosen.
   claim before tactics.choose(regular, effect, said, _, seen) {
-    regular.person == said.turn() and (old self).are_fair(seen) and any secret in old @secrets {
+    regular.person == said.turn() and (old self).reads_fairly(seen) and any secret in old @secrets {
       secret.holder == regular.person and secret.mishap.effect == effect
     }
   }
@@ -328,7 +328,7 @@ fn Game.let_regulars_speak(edit self, take bidding: Bidding) -> List<Event> {
     last tactics.choose(_, _, heard, _, _) returned chosen and heard == said and chosen == move
   }
 
-  readings = @readings()
+  mode = @mode()
   var events = List<Event>()
   while as_regular(bidding.turn()) is some(regular) {
     decreases bidding.waiting - bidding.spec_standing_bid()
@@ -339,7 +339,7 @@ fn Game.let_regulars_speak(edit self, take bidding: Bidding) -> List<Event> {
     invariant bidding.spec_has_bid(:you) or leaves_you_room(bidding)
 
     effect = @spotted_by(regular.person).effect
-    move = tactics.choose(regular, effect, bidding, @rng.next(), readings)
+    move = tactics.choose(regular, effect, bidding, @rng.next(), mode)
     bet = speak(edit bidding, move, edit events) catch _ { panic("a regular's moves are legal") }
     if bet is some(made) {
       // The call comes last, and is on the last bid that was announced.
@@ -476,8 +476,8 @@ spec fn Game.is_your_gesture(self, gesture: Gesture) -> Bool {
 }
 
 // In a sharp game, the regulars read everyone whom they can, truly, and nobody else.
-spec fn Game.are_fair(self, seen: List<Reading>?) -> Bool {
-  readings = seen else return not @is_sharp
+spec fn Game.reads_fairly(self, mode: Mode) -> Bool {
+  :sharp(readings) = mode else return not @is_sharp
   @is_sharp
     and (every secret in @secrets {
       @can_be_read(secret) == any reading in readings { reading.person == secret.holder }

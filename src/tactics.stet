@@ -1,11 +1,19 @@
 // How the regulars bid. Each is given only their own news, what has been said aloud and, in a sharp
 // game, what they've read from people's hands.
-import random
-import ./bidding { Bidding, Move, least_raise }
+import random { Rng }
+import ./bidding { Bidding, Move, Scorn, least_raise }
 import ./habits { Outlook, Reading }
 import ./mishaps { Effect }
 import ./people { Person, Regular }
 import ./traffic { usual_flow }
+
+// The kind of game. Only in a sharp one have the regulars read anybody's hands.
+pub type Mode = ordinary | sharp(List<Reading>)
+
+fn Mode.reading_of(self, person: Person) -> Outlook? {
+  :sharp(readings) = self else return none
+  readings.first_where(reading => reading.person == person)?.outlook
+}
 
 // `trust` is the percentage of other people's hints that a regular believes. `patience` is how far
 // past their own estimate they'll let a bid go, and past `outrage` they call it utter nonsense.
@@ -34,16 +42,22 @@ const safe_bid = usual_flow - 150
 // An honest raise goes halfway to this much below the bidder's estimate.
 const caution = 40
 
+// An honest bid is rounded down to a multiple of this.
+const round_figure = 10
+
+// At each move, a regular's estimate is out by up to this much either way.
+const luck = 15
+
+// The extra patience that the courier finds, to get his first bluff in.
+const bluffing_nerve = 60
+
+// A bluff raises by one of these, from the standing bid or from `bluff_floor` if that's higher.
+const bluff_raises = [50, 60, 70]
+const bluff_floor = 490
+
 // This takes a seed, and not the game's generator, because how much is drawn depends on the news.
 // With a shared generator, one regular's secret would sway what the others say.
-// `readings` is none in an ordinary game.
-pub fn choose(
-  regular: Regular,
-  effect: Effect,
-  bidding: Bidding,
-  seed: i128,
-  readings: List<Reading>? = none,
-) -> Move {
+pub fn choose(regular: Regular, effect: Effect, bidding: Bidding, seed: i128, mode: Mode) -> Move {
   require bidding.waiting > usual_flow
   require bidding.has_bid(:you) or bidding.least_bid() <= highest_bid(bidding)
 
@@ -63,32 +77,41 @@ pub fn choose(
   }
 
   var rng = random.new(seed)
-  expected = estimate(regular, effect, bidding, readings else []) + rng.between(-15, 15)
-  standing = bidding.standing_bid()
+  expected = estimate(regular, effect, bidding, mode) + rng.between(-luck, luck)
+  excess = bidding.standing_bid() - expected
   is_bluffing = regular is :courier and effect < 0
+  if will_call(regular, bidding, excess, is_bluffing) { return :call(scorn(regular, excess, mode)) }
 
-  if not bidding.bids.is_empty() {
-    excess = standing - expected
-
-    // The courier will swallow a good deal to get his first bluff in.
-    nerve = if is_bluffing and not bidding.has_bid(regular.person) { 60 } else { 0 }
-    is_doubtful = excess > temper(regular).patience + nerve
-
-    // Waiting for your first bid gives you a say at every light.
-    if not bidding.can_raise() or (is_doubtful and bidding.has_bid(:you)) {
-      outrage = if readings is none { temper(regular).outrage } else { sharp_outrage }
-      return :call(if excess > outrage { :utter } else { :plain })
-    }
-  }
-
-  from = max(standing, safe_bid)
-  number = if is_bluffing {
-    max(from, safe_bid + 40) + 50 + 10 * rng.below(3)
-  } else {
-    (from + expected - caution) / 2 / 10 * 10
-  }
-
+  number = if is_bluffing { bluff(bidding, edit rng) } else { honest_bid(bidding, expected) }
   :bid(number.clamp(bidding.least_bid(), highest_bid(bidding)))
+}
+
+// `excess` is how far the standing bid is over the regular's estimate.
+fn will_call(regular: Regular, bidding: Bidding, excess: Int, is_bluffing: Bool) -> Bool {
+  // Waiting for your first bid gives you a say at every light. Until then there's room to raise.
+  if not bidding.has_bid(:you) { return false }
+  if not bidding.can_raise() { return true }
+
+  nerve = if is_bluffing and not bidding.has_bid(regular.person) { bluffing_nerve } else { 0 }
+  excess > temper(regular).patience + nerve
+}
+
+fn scorn(regular: Regular, excess: Int, mode: Mode) -> Scorn {
+  outrage = match mode {
+    :ordinary => temper(regular).outrage
+    :sharp(_) => sharp_outrage
+  }
+
+  if excess > outrage { :utter } else { :plain }
+}
+
+fn bluff(bidding: Bidding, edit rng: Rng) -> Int {
+  max(bidding.standing_bid(), bluff_floor) + bluff_raises[rng.below(bluff_raises.size)]
+}
+
+fn honest_bid(bidding: Bidding, expected: Int) -> Int {
+  halfway = (max(bidding.standing_bid(), safe_bid) + expected - caution) / 2
+  halfway / round_figure * round_figure
 }
 
 // Until you've bid, a regular leaves a raise for each person still to speak, up to and including
@@ -101,17 +124,21 @@ fn highest_bid(bidding: Bidding) -> Int {
     }
   }
 
+  if bidding.has_bid(:you) { return bidding.waiting }
+
+  // It's still the first round, so the number of bids so far is the speaker's seat.
   your_seat = bidding.players.find(:you) else panic("there's only a bet while you're waiting")
-  bidding.waiting - least_raise * max(your_seat - bidding.bids.size, 0)
+  still_to_speak = your_seat - bidding.bids.size
+  bidding.waiting - least_raise * still_to_speak
 }
 
 // News that's been read counts in full, and takes the place of a guess from that person's bids.
-fn estimate(regular: Regular, effect: Effect, bidding: Bidding, readings: [Reading] = []) -> Int {
+fn estimate(regular: Regular, effect: Effect, bidding: Bidding, mode: Mode) -> Int {
   var known = 0, guessed = 0
   for person in bidding.players {
     if person == regular.person { continue }
-    match readings.first_where(reading => reading.person == person) {
-      some(reading) => known += worth(reading.outlook)
+    match mode.reading_of(person) {
+      some(outlook) => known += worth(outlook)
       none => guessed += hint(bidding, person)
     }
   }

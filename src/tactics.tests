@@ -6,29 +6,30 @@ fn after(numbers: [Int], waiting: Int = 5000) -> Bidding {
 }
 
 test "the same bid is raised on good news and called on bad" (seed: Int) {
-  expect choose(:nurse, 100, after([610]), seed) is :bid(_)
-  expect choose(:nurse, -100, after([610]), seed) is :call(_)
+  expect choose(:nurse, 100, after([610]), seed, :ordinary) is :bid(_)
+  expect choose(:nurse, -100, after([610]), seed, :ordinary) is :call(_)
 }
 
 test "an absurd bid is utter nonsense, whatever the news" (effect: Effect, seed: Int) {
-  expect choose(:nurse, effect, after([2000]), seed) == :call(:utter)
-  expect choose(:courier, effect, after([500, 2000]), seed) == :call(:utter)
+  expect choose(:nurse, effect, after([2000]), seed, :ordinary) == :call(:utter)
+  expect choose(:courier, effect, after([500, 2000]), seed, :ordinary) == :call(:utter)
 }
 
 test "the courier bids higher on bad news than on middling news" (seed: Int) {
-  :bid(bluff) = choose(:courier, -60, after([500, 520]), seed) else panic("he called")
-  :bid(honest) = choose(:courier, 10, after([500, 520]), seed) else panic("he called")
+  :bid(bluff) = choose(:courier, -60, after([500, 520]), seed, :ordinary) else panic("he called")
+  :bid(honest) = choose(:courier, 10, after([500, 520]), seed, :ordinary) else panic("he called")
   expect bluff >= 570 and bluff > honest
 }
 
 test "a bold bid of yours raises a regular's hopes" {
-  expect estimate(:nurse, 10, after([580])) > estimate(:nurse, 10, after([480])) + 50
+  expect estimate(:nurse, 10, after([580]), :ordinary)
+    > estimate(:nurse, 10, after([480]), :ordinary) + 50
 }
 
 test "nobody calls before you've had a turn" (effect: Effect, seed: Int) {
   var bidding = Bidding.new([:courier, :nurse, :you], 5000)
   _ = bidding.play(:bid(700))
-  expect choose(:nurse, effect, bidding, seed) is :bid(_)
+  expect choose(:nurse, effect, bidding, seed, :ordinary) is :bid(_)
 }
 
 test "a bid is cut to leave 10 for each who speaks up to your first turn, and is otherwise the same" (
@@ -47,8 +48,9 @@ test "a bid is cut to leave 10 for each who speaks up to your first turn, and is
   var short = Bidding.new(players, waiting)
   var limit = waiting - left
   while long.turn() != :you {
-    :bid(uncut) = choose(regular, effect, long, seed) else panic("nobody calls before your turn")
-    expect choose(regular, effect, short, seed) == :bid(min(uncut, limit))
+    :bid(uncut) =
+      choose(regular, effect, long, seed, :ordinary) else panic("nobody calls before your turn")
+    expect choose(regular, effect, short, seed, :ordinary) == :bid(min(uncut, limit))
     _ = long.play(:bid(min(uncut, limit)))
     _ = short.play(:bid(min(uncut, limit)))
     limit += 10
@@ -56,11 +58,11 @@ test "a bid is cut to leave 10 for each who speaks up to your first turn, and is
 }
 
 test "once you've bid, a regular may bid all who are left" (seed: Int) {
-  expect choose(:courier, -10, after([560, 570], waiting: 605), seed) == :bid(605)
+  expect choose(:courier, -10, after([560, 570], waiting: 605), seed, :ordinary) == :bid(605)
 }
 
 test "a regular who can't raise calls" (seed: Int) {
-  expect choose(:nurse, 120, after([601], waiting: 605), seed) == :call(:plain)
+  expect choose(:nurse, 120, after([601], waiting: 605), seed, :ordinary) == :call(:plain)
 }
 
 test "news that's read counts in full, as 85 or 33, whatever that person has bid" {
@@ -71,14 +73,15 @@ test "news that's read counts in full, as 85 or 33, whatever that person has bid
     Reading { person: :courier, outlook: :fair },
   ]
   for bidding in [after([480]), after([580]), after([500, 520, 700, 900])] {
-    expect estimate(:nurse, -70, bidding, readings) == 600 - 70 + news + 33
+    expect estimate(:nurse, -70, bidding, :sharp(readings)) == 600 - 70 + news + 33
   }
 }
 
 test "someone who can't be read is guessed from their bids, as in an ordinary game" {
   bidding = after([each(480, 530, 580)])
   readings = [Reading { person: :courier, outlook: :splendid }]
-  expect estimate(:nurse, 10, bidding, readings) == estimate(:nurse, 10, bidding) + 85
+  expect estimate(:nurse, 10, bidding, :sharp(readings))
+    == estimate(:nurse, 10, bidding, :ordinary) + 85
 }
 
 test "in a sharp game, all three say \"utter\" at just over 30 past their estimate" (seed: Int) {
@@ -90,5 +93,5 @@ test "in a sharp game, all three say \"utter\" at just over 30 past their estima
 
   var bidding = Bidding.new([:you, regular.person], 5000)
   _ = bidding.play(:bid(expected + excess))
-  expect choose(regular, 20, bidding, seed, readings) == scorn
+  expect choose(regular, 20, bidding, seed, :sharp(readings)) == scorn
 }
