@@ -1,10 +1,12 @@
-// Puts events into words. It's given nothing but events, so it has no secret to let slip.
+// The game's words: its events, standings and ending, and then its help, prompts and replies. It's
+// given only what the player may see, and never the Game, so it has no secret to let slip.
 import unicode/wrapping
-import ./bidding { Bet, Bid }
-import ./game { Event, Scene, Settlement }
+import ./bidding { Bet, Bid, Bidding, Refusal, least_raise }
+import ./game { Event, Scene, Settlement, stake_step }
 import ./people { Person }
 import ./queue { Queue }
 import ./traffic { Report, usual_flow }
+import ./your_hands { PocketRefusal }
 
 const width = 78
 
@@ -21,7 +23,7 @@ pub fn describe(event: Event) -> List<Text> {
   }
 }
 
-pub fn paragraph(text: Str) -> List<Text> { hanging("", text) }
+fn paragraph(text: Str) -> List<Text> { hanging("", text) }
 
 // Wraps the text in a column to the right of the label.
 pub fn hanging(label: Str, text: Str) -> List<Text> {
@@ -183,10 +185,10 @@ fn ordinal(number: Int) -> Text {
 }
 
 // Those who cross on the same green do so in the order of the queue.
-pub fn ending(queue: Queue) -> List<Text> {
+pub fn ending(queue: Queue, is_sharp: Bool) -> List<Text> {
   order = queue.order()
   ahead = order.count(person => queue.position(person) < queue.position(:you))
-  paragraph(match ahead {
+  var lines = paragraph(match ahead {
     0 => "YOU WIN. You cross before all three regulars, and decline to look back. Forty yards on "
       + "there is another light. It is red, and for one moment it is all yours."
     1 => "SECOND OF FOUR. Only {order[0].title} crossed before you, and is being gracious about "
@@ -195,4 +197,89 @@ pub fn ending(queue: Queue) -> List<Text> {
     else => "LAST OF FOUR. The regulars agree that you were a pleasure to play with, and ask "
       + "whether you come this way every day."
   })
+
+  if ahead == 0 and not is_sharp { lines.push("(They were going easy on you. Try --sharp.)") }
+  lines
 }
+
+pub fn opening(is_sharp: Bool) -> List<Text> {
+  introduction = paragraph(
+    "You are last of five thousand cyclists, and the light is red. Just ahead are three regulars: "
+      + "a nurse, a courier and an actuary. They have a way of passing the time, and you would "
+      + "like to cross before they do."
+  )
+  ["HOW MANY MAKE THE GREEN", ""] + introduction + [""] + help(is_sharp)
+}
+
+table HelpRow | is_sharp_only: Bool | words: Str           | meaning: Text {
+  bid         | false               | "620"                | "bid that at least 620 will make it"
+  raise       | false               | "+30, raise (r)"     | "raise by 30, or by the least allowed, which is {least_raise}"
+  call        | false               | "nonsense (n)"       | "call the last bid"
+  utter       | false               | "utter nonsense (u)" | "call it, and double the stake"
+  pockets     | true                | "pockets (p)"        | "hide your hands before you bid, at two lights a game"
+  notes       | false               | "notes"              | "compare what their hands did with what they knew"
+  count       | false               | "count"              | "list the mishaps that haven't come up yet"
+  queue       | false               | "queue"              | "see where everyone stands"
+  help        | false               | "help, quit"         | "read this again, or get off and walk"
+}
+
+pub fn help(is_sharp: Bool) -> List<Text> {
+  var lines = paragraph(
+    "Everyone knows how many usually get through a green, but each of you has spotted one thing "
+      + "ahead that changes it. Take turns raising the number until somebody calls it nonsense. "
+      + "If at least that many get through, the bidder wins. If not, the caller does. The winner "
+      + "is waved forward and the loser slips back, by {stake_step} more places at each light. "
+      + "A loser with no room to slip back owes the rest, and pays it out of later wins. "
+      + "Mouths may lie. Watch their hands."
+      + if is_sharp { " Today they are watching each other's, and yours." } else { "" }
+  )
+  lines.push("")
+  for row in HelpRow.all {
+    if is_sharp or not row.is_sharp_only {
+      lines += hanging("  {row.words.pad_end(21)}", row.meaning)
+    }
+  }
+
+  lines
+}
+
+pub const wait_prompt = "> Press Enter to wait at the red light."
+
+pub fn turn_prompt(bidding: Bidding) -> Text {
+  if bidding.bids.is_empty() { return "> You open. At least how many will make the green?" }
+  if not bidding.can_raise() {
+    return "> There's no room to raise. Say \"nonsense\" or \"utter nonsense\"."
+  }
+
+  "> Say {bidding.least_bid().with_commas()} or more, \"nonsense\" or \"utter nonsense\"."
+}
+
+pub const not_understood = `Nobody caught that over the traffic. Type "help" for what you can say.`
+
+pub fn ask_by_or_to(number: Int) -> Text {
+  figure = number.with_commas()
+  "By {figure}, or to {figure}? Say \"raise by {figure}\" or \"raise to {figure}\"."
+}
+
+pub fn explain(refusal: Refusal) -> Text {
+  match refusal {
+    :too_low(least) => "You have to say at least {least.with_commas()}."
+    :too_high(most) => "There are only {most.with_commas()} cyclists left. People have counted."
+    :no_room(least, most) => "The next bid would be at least {least.with_commas()}, and only "
+      + "{most.with_commas()} are left."
+    :nothing_to_call => "Nobody has said anything yet, so it can't be nonsense."
+  }
+}
+
+pub table explain_pockets(refusal: PocketRefusal) -> Str {
+  :already_hidden => "Your hands are already in your pockets."
+  :already_seen   => "Too late. They have seen your hands."
+  :none_left      => "You have done that twice. Somebody has to hold the bicycle."
+}
+
+pub fn hands_pocketed(pockets_left: Int) -> Text {
+  "You put your hands in your pockets. "
+    + if pockets_left == 0 { "That was the last time." } else { "You can do that once more." }
+}
+
+pub const farewell = "You get off and walk. It is much quicker."

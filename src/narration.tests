@@ -112,13 +112,15 @@ test "the standings count from the line for those who are waiting" {
   ]
 }
 
-test "the ending goes by how many regulars crossed before you" {
+test "the ending goes by how many regulars crossed before you" (is_sharp: Bool) {
   var queue = Queue.new()
-  expect ending(queue)[0].starts_with("LAST OF FOUR.")
+  expect ending(queue, is_sharp)[0].starts_with("LAST OF FOUR.")
   queue.settle(:you, :nurse, 1)
-  expect ending(queue)[0].starts_with("THIRD OF FOUR. You have beaten the nurse,")
+  expect ending(queue, is_sharp)[0].starts_with("THIRD OF FOUR. You have beaten the nurse,")
   queue.settle(:you, :nurse, 1)
-  expect ending(queue)[0].starts_with("SECOND OF FOUR. Only the actuary ")
+  expect ending(queue, is_sharp)[0].starts_with("SECOND OF FOUR. Only the actuary ")
   queue.settle(:you, :nurse, 1)
-  expect ending(queue)[0].starts_with("YOU WIN.")
+  expect ending(queue, is_sharp)[0].starts_with("YOU WIN.")
+  expect (ending(queue, is_sharp).last() == "(They were going easy on you. Try --sharp.)")
+    == not is_sharp
 }
