@@ -77,8 +77,14 @@ pub fn Bidding.least_bid(self) -> Int { @standing_bid() + least_raise }
 pub fn Bidding.can_raise(self) -> Bool { @least_bid() <= @waiting }
 
 // Why a bid is refused if it, or even the least that could be made, is more than are waiting.
-pub fn Bidding.out_of_reach(self) -> Refusal {
+fn Bidding.out_of_reach(self) -> Refusal {
   if @can_raise() { :too_high(@waiting) } else { :no_room(@least_bid(), @waiting) }
+}
+
+// The bid that a raise comes to. One that's too large to add up is refused like any that's too
+// high.
+pub fn Bidding.raise_by(self, step: Int) -> Move {
+  :bid(step.checked_add(@standing_bid()) else fail @out_of_reach())
 }
 
 // Makes a move for the person whose turn it is. A call ends the bidding, and returns the bet.

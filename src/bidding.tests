@@ -16,6 +16,15 @@ test "the standing bid is the last one, and only those who have spoken have bid"
   expect Person.all.filter(person => bidding.has_bid(person)) == [:nurse, :actuary]
 }
 
+test "a raise is added to the standing bid, unless it's too large to add up" {
+  var bidding = three_players()
+  _ = bidding.play(:bid(500))
+  expect bidding.raise_by(30) == :bid(530)
+  expect bidding.raise_by(Int.max_value()) fails :too_high(700)
+  _ = bidding.play(:bid(695))
+  expect bidding.raise_by(Int.max_value()) fails :no_room(705, 700)
+}
+
 test "a refused move says why" {
   var bidding = three_players()
   expect bidding.play(:call(:plain)) fails :nothing_to_call

@@ -67,40 +67,14 @@ pub fn Session.respond(edit self, line: Str) -> List<Text> {
     :show_queue => narration.standings(@game.queue)
     :show_notes => @notebook.page()
     :show_count => @tally.page()
-    command => @advance(command)
+    command => if @game.phase is :between_lights {
+      @start_light()
+    } else {
+      @take_turn(command) catch refusal { [narration.explain(refusal)] }
+    }
   }
 
   reply + @prompt()
-}
-
-spec fn is_legal(command: Command, bidding: Bidding) -> Bool {
-  standing = bidding.spec_standing_bid()
-  match command {
-    :bid(number) => standing + 10 <= number <= bidding.waiting
-    :raise(step) => 10 <= step <= bidding.waiting - standing
-    :bare_raise(step) =>
-      10 <= step <= bidding.waiting - standing and (bidding.bids.is_empty() or step <= standing)
-    :call(_) => bidding.bids.size > 0
-    else => false
-  }
-}
-
-// The bidding has gone further at the same light, or else the light has changed.
-spec fn has_moved_on(before: Game, after: Game, earlier: Bidding) -> Bool {
-  if after.phase is :your_turn(later) {
-    later.bids.size > earlier.bids.size and after.queue == before.queue
-  } else {
-    after.queue.crossed > before.queue.crossed
-  }
-}
-
-spec fn means(command: Command, move: Move, bidding: Bidding) -> Bool {
-  standing = bidding.spec_standing_bid()
-  match move {
-    :bid(number) => command == :bid(number)
-      or (command is :raise(step) | :bare_raise(step) and number == standing + step)
-    :call(scorn) => command == :call(scorn)
-  }
 }
 
 pub fn Session.quit(edit self) -> List<Text> {
@@ -108,27 +82,30 @@ pub fn Session.quit(edit self) -> List<Text> {
   [narration.farewell]
 }
 
-fn Session.advance(edit self, command: Command) -> List<Text> {
+fn Session.start_light(edit self) -> List<Text> { @tell(@game.next_light()) }
+
+// Fails if the rules refuse the move.
+fn Session.take_turn(edit self, command: Command) -> List<Text> {
+  proved require @game.phase is :your_turn(_)
+
   claim if @game.phase is :your_turn(_) { @tally.reported == old @tally.reported }
 
-  :your_turn(bidding) = @game.phase else return @tell(@game.next_light())
-  move: Move = match command {
-    :bid(number) => :bid(number)
-    :bare_raise(number) if is_doubtful(number, bidding) => return [narration.ask_by_or_to(number)]
-    :raise(step) | :bare_raise(step) => :bid(step.checked_add(bidding.standing_bid())
-      else return [narration.explain(bidding.out_of_reach())])
-    :call(scorn) => :call(scorn)
-    :pockets if @game.is_sharp => return [@pocket_hands()]
-    else => return [narration.not_understood]
+  :your_turn(bidding) = @game.phase else panic("it's your turn")
+  match command {
+    :bid(number) => @play(:bid(number))
+    :call(scorn) => @play(:call(scorn))
+    :bare_raise(number) if is_ambiguous(number, bidding) => [narration.ask_by_or_to(number)]
+    :raise(step) | :bare_raise(step) => @play(bidding.raise_by(step))
+    :pockets if @game.is_sharp => [@pocket_hands()]
+    else => [narration.not_understood]
   }
-
-  events = @game.play(move) catch refusal { return [narration.explain(refusal)] }
-  @tell(events)
 }
+
+fn Session.play(edit self, move: Move) -> List<Text> { @tell(@game.play(move)) }
 
 // A number that's above the standing bid may be meant as the new bid. If it's too much to raise by,
 // that's refused in the usual way.
-fn is_doubtful(number: Int, bidding: Bidding) -> Bool {
+fn is_ambiguous(number: Int, bidding: Bidding) -> Bool {
   standing = bidding.standing_bid()
   not bidding.bids.is_empty() and standing < number <= bidding.waiting - standing
 }
@@ -163,5 +140,37 @@ fn Session.prompt(self) -> List<Text> {
     :between_lights => ["", narration.wait_prompt]
     :your_turn(bidding) => [narration.turn_prompt(bidding)]
     :over => [""] + narration.ending(@game.queue, @game.is_sharp)
+  }
+}
+
+// The rest of this file defines the terms that the claims use.
+
+spec fn is_legal(command: Command, bidding: Bidding) -> Bool {
+  standing = bidding.spec_standing_bid()
+  match command {
+    :bid(number) => standing + 10 <= number <= bidding.waiting
+    :raise(step) => 10 <= step <= bidding.waiting - standing
+    :bare_raise(step) =>
+      10 <= step <= bidding.waiting - standing and (bidding.bids.is_empty() or step <= standing)
+    :call(_) => bidding.bids.size > 0
+    else => false
+  }
+}
+
+// The bidding has gone further at the same light, or else the light has changed.
+spec fn has_moved_on(before: Game, after: Game, earlier: Bidding) -> Bool {
+  if after.phase is :your_turn(later) {
+    later.bids.size > earlier.bids.size and after.queue == before.queue
+  } else {
+    after.queue.crossed > before.queue.crossed
+  }
+}
+
+spec fn means(command: Command, move: Move, bidding: Bidding) -> Bool {
+  standing = bidding.spec_standing_bid()
+  match move {
+    :bid(number) => command == :bid(number)
+      or (command is :raise(step) | :bare_raise(step) and number == standing + step)
+    :call(scorn) => command == :call(scorn)
   }
 }
