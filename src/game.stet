@@ -96,7 +96,7 @@ pub fn Game.next_light(edit self) -> List<Event> {
     and scene.light == old @light
     and scene.queue == old @queue
     and @secrets.has(Secret { holder: :you, mishap: scene.spotted })
-    and if old @queue.waiting > 600 and (old @queue).still_waiting().size >= 2 {
+    and if is_bet_due(old @queue) {
       scene.stake == 20 * old @light
     } else {
       scene.stake is none and @phase is not :your_turn(_)
@@ -111,9 +111,9 @@ pub fn Game.next_light(edit self) -> List<Event> {
     @are_true_hands(scene.hands, (old @queue).still_waiting())
   }
 
-  claim every event in result { @bears_out(event, old self) }
-  claim @follows_from(result, [], old @queue)
-  claim @tells_of_every_move(result, old @queue)
+  claim every event in result { @is_true_event(event, old self) }
+  claim @tells_all_bidding(result, [], old @queue)
+  claim @ends_light_fairly(result, old @queue)
   claim @keeps_track_of_hands(result, :unseen, old self) and shows_nothing(result)
   claim result.first() is some(:red(scene))
     and (scene.warning is not none) == (@is_sharp and scene.stake is not none)
@@ -171,14 +171,14 @@ pub fn Game.play(edit self, move: Move) -> List<Event> {
 
   claim @secrets == old @secrets
   claim if succeeds {
-    every event in result { @bears_out(event, old self) }
+    every event in result { @is_true_event(event, old self) }
   }
 
   claim if succeeds and old @phase is :your_turn(bidding) {
-    @follows_from(result, bidding.bids, old @queue)
+    @tells_all_bidding(result, bidding.bids, old @queue)
   }
 
-  claim if succeeds { @tells_of_every_move(result, old @queue) }
+  claim if succeeds { @ends_light_fairly(result, old @queue) }
 
   // Your move is made as you gave it. Only your hands may come before it.
   spec do_hands_show = old @is_sharp and move is :bid(_) and old @your_hands.exposure is :unseen
@@ -309,13 +309,13 @@ fn Game.let_regulars_speak(edit self, take bidding: Bidding) -> List<Event> {
   proved require if @is_sharp and @your_hands.exposure is :unseen { not bidding.spec_has_bid(:you) }
 
   claim @light == old @light + if @phase is :your_turn(_) { 0 } else { 1 }
-  claim every event in result { @bears_out(event, old self) }
+  claim every event in result { @is_true_event(event, old self) }
   claim if not (old bidding).spec_has_bid(:you) {
     @phase is :your_turn(later) and later.can_raise()
   }
 
-  claim @follows_from(result, old bidding.bids, old @queue)
-  claim @tells_of_every_move(result, old @queue)
+  claim @tells_all_bidding(result, old bidding.bids, old @queue)
+  claim @ends_light_fairly(result, old @queue)
   claim @keeps_track_of_hands(result, old @your_hands.exposure, old self) and shows_nothing(result)
 
   // The regulars don't peek. Each move is chosen from the speaker's own secret, what has been said
@@ -375,7 +375,7 @@ fn Game.turn_green(edit self, bet: Bet?) -> List<Event> {
     result.get(1) is some(:settled(settlement)) and settlement.bet == made
   }
 
-  claim every event in result { @bears_out(event, old self) and event is not :call(_) }
+  claim every event in result { @is_true_event(event, old self) and event is not :call(_) }
   claim bids_in(result).size == 0
   claim every person: Person {
     if (old @queue).is_waiting(person) and not @queue.is_waiting(person) {

@@ -4,6 +4,9 @@ part of game
 
 // ---- Bidding ----
 
+// A light has a bet when more than the usual flow are waiting, and there's somebody to bet with.
+spec fn is_bet_due(queue: Queue) -> Bool { queue.waiting > 600 and queue.still_waiting().size >= 2 }
+
 // The bidding is between those who are waiting, and can go as high as the queue is long.
 spec fn is_among(bidding: Bidding, queue: Queue) -> Bool {
   bidding.players == queue.still_waiting()
@@ -89,15 +92,15 @@ pub spec fn Game.is_same_but_for_hands(self, other: Game) -> Bool {
 
 // ---- Events ----
 
-// What's told is true: this event agrees with how the game has gone on from `before`.
-spec fn Game.bears_out(self, event: Event, before: Game) -> Bool {
+// Nothing false is told: this one event agrees with how the game has gone on from `before`. Telling
+// nothing would meet that, so the `tells_all` terms below say what can't be left out.
+spec fn Game.is_true_event(self, event: Event, before: Game) -> Bool {
   match event {
     :green(report) => report.secrets == @secrets
       and report.through
         == min(600 + @secrets.sum(secret => secret.mishap.effect), before.queue.waiting)
       and @queue.crossed == before.queue.crossed + report.through
-    :settled(settlement) => is_paid(settlement, 20 * before.light, before.queue, @queue)
-      and is_owed(settlement, before.queue, @queue)
+    :settled(settlement) => is_settled_fairly(settlement, 20 * before.light, before.queue, @queue)
     :crossed(person) => before.queue.is_waiting(person) and not @queue.is_waiting(person)
     :red(scene) => @secrets.has(Secret { holder: :you, mishap: scene.spotted })
     :shown(gesture) => @is_your_gesture(gesture)
@@ -106,9 +109,9 @@ spec fn Game.bears_out(self, event: Event, before: Game) -> Bool {
   }
 }
 
-// Nothing goes untold. While it's your turn, the queue stays put, no report goes out, and the bids
-// that count are those that were announced. A call is on the last of those, and is then settled.
-spec fn Game.follows_from(self, events: [Event], earlier: [Bid], before: Queue) -> Bool {
+// While it's your turn, the bids that count are those that were announced, the queue stays put and
+// no report goes out. Otherwise one does, and a call is on the last bid announced, and is settled.
+spec fn Game.tells_all_bidding(self, events: [Event], earlier: [Bid], before: Queue) -> Bool {
   announced = earlier + bids_in(events)
   if @phase is :your_turn(bidding) {
     return bidding.bids == announced and @queue == before and is_still_red(events)
@@ -123,19 +126,22 @@ spec fn Game.follows_from(self, events: [Event], earlier: [Bid], before: Queue) 
   }
 }
 
-// A light that has a stake only changes after a call, and at any other everyone keeps their place,
-// and their debt until they cross. Whoever crosses is announced.
-spec fn Game.tells_of_every_move(self, events: [Event], before: Queue) -> Bool {
+spec fn tells_all_crossings(events: [Event], before: Queue, after: Queue) -> Bool {
+  every person: Person {
+    if before.is_waiting(person) and not after.is_waiting(person) {
+      crossings_in(events).has(person)
+    }
+  }
+}
+
+// If the light has changed, there was a call exactly if a bet was due. Only a bet changes anyone's
+// place or debt, and whoever crosses is announced.
+spec fn Game.ends_light_fairly(self, events: [Event], before: Queue) -> Bool {
   if @phase is :your_turn(_) { return true }
 
-  has_stake = before.waiting > 600 and before.still_waiting().size >= 2
-  (has_stake == any event in events { event is :call(_) }) and every person: Person {
-    (has_stake or @queue.position(person) == before.position(person))
-      and (has_stake or not @queue.is_waiting(person) or @queue.debt(person) == before.debt(person))
-      and if before.is_waiting(person) and not @queue.is_waiting(person) {
-        crossings_in(events).has(person)
-      }
-  }
+  (is_bet_due(before) == any event in events { event is :call(_) })
+    and (is_bet_due(before) or keeps_places_and_debts(before, @queue))
+    and tells_all_crossings(events, before, @queue)
 }
 
 spec fn bids_in(events: [Event]) -> [Bid] {
@@ -156,22 +162,35 @@ spec fn shows_nothing(events: [Event]) -> Bool {
 
 // ---- Settling ----
 
-// The bet is judged by how many really crossed. The winner gains what their debt leaves of the
-// stake and the loser loses all of it, as far as the ends of the queue allow, with one place more
-// at the most for passing each other.
-spec fn is_paid(settlement: Settlement, stake: Int, before: Queue, after: Queue) -> Bool {
-  Settlement { bet, verdict, through, paid, gained, lost, .. } = settlement
-  Verdict { winner, loser } = verdict
-  places = if bet.scorn is :utter { 2 * stake } else { stake }
+spec fn is_settled_fairly(
+  settlement: Settlement,
+  plain_stake: Int,
+  before: Queue,
+  after: Queue,
+) -> Bool {
+  settlement.stake == (if settlement.bet.scorn is :utter { 2 * plain_stake } else { plain_stake })
+    and is_judged_fairly(settlement, before, after)
+    and are_places_settled(settlement, before, after)
+    and are_debts_settled(settlement, before, after)
+}
+
+// The bet is judged by how many really crossed.
+spec fn is_judged_fairly(settlement: Settlement, before: Queue, after: Queue) -> Bool {
+  Settlement { bet, verdict, through, .. } = settlement
   through == after.crossed - before.crossed
-    and winner == (if through >= bet.bid.number { bet.bid.bidder } else { bet.caller })
-    and loser == (if through >= bet.bid.number { bet.caller } else { bet.bid.bidder })
-    and gained == before.position(winner) - after.position(winner)
+    and verdict.winner == (if through >= bet.bid.number { bet.bid.bidder } else { bet.caller })
+    and verdict.loser == (if through >= bet.bid.number { bet.caller } else { bet.bid.bidder })
+}
+
+// The winner gains what their debt leaves of the stake and the loser loses all of it, as far as the
+// ends of the queue allow, with one place more at the most for passing each other.
+spec fn are_places_settled(settlement: Settlement, before: Queue, after: Queue) -> Bool {
+  Settlement { verdict, stake, paid, gained, lost, .. } = settlement
+  Verdict { winner, loser } = verdict
+  gained == before.position(winner) - after.position(winner)
     and lost == after.position(loser) - before.position(loser)
-    and settlement.stake == places
-    and paid == min(places, before.debt(winner))
-    and 0 <= gained - min(places - paid, before.position(winner) - before.crossed - 1) <= 1
-    and 0 <= lost - min(places, 5000 - before.position(loser)) <= 1
+    and 0 <= gained - min(stake - paid, before.position(winner) - before.crossed - 1) <= 1
+    and 0 <= lost - min(stake, 5000 - before.position(loser)) <= 1
     and spares_others(verdict, before, after)
 }
 
@@ -189,12 +208,13 @@ spec fn spares_others(verdict: Verdict, before: Queue, after: Queue) -> Bool {
   }
 }
 
-// Whatever the loser didn't slip is added to their debt, and is announced. The winner's goes down
-// by what they paid, and nobody else's changes. Those who cross owe nothing.
-spec fn is_owed(settlement: Settlement, before: Queue, after: Queue) -> Bool {
+// The winner pays off their debt as far as the stake goes. Whatever the loser didn't slip is added
+// to theirs, and is announced. Nobody else's changes, and those who cross owe nothing.
+spec fn are_debts_settled(settlement: Settlement, before: Queue, after: Queue) -> Bool {
   Settlement { verdict, stake, paid, lost, new_debt, .. } = settlement
   owed = before.debt(verdict.loser) + max(stake - lost, 0)
-  (if new_debt is some(debt) { lost < stake and debt == owed } else { lost >= stake })
+  paid == min(stake, before.debt(verdict.winner))
+    and (if new_debt is some(debt) { lost < stake and debt == owed } else { lost >= stake })
     and every person: Person {
       after.debt(person)
         == if not after.is_waiting(person) {
@@ -207,4 +227,12 @@ spec fn is_owed(settlement: Settlement, before: Queue, after: Queue) -> Bool {
           before.debt(person)
         }
     }
+}
+
+// With nothing to settle, everyone keeps their place, and their debt until they cross.
+spec fn keeps_places_and_debts(before: Queue, after: Queue) -> Bool {
+  every person: Person {
+    after.position(person) == before.position(person)
+      and if after.is_waiting(person) { after.debt(person) == before.debt(person) }
+  }
 }
