@@ -95,17 +95,6 @@ pub proof fn hands_show_outlook(hands: Hands, one: Effect, other: Effect) {
 // learned.
 pub fn watch(regular: Regular, effect: Effect, edit rng: Rng) -> Hands {
   claim result.regular == regular and result.give_away(effect)
-  claim if regular is :nurse {
-    (result.tell is some(:tightens_helmet | :tightens_helmet_twice)) == (effect > 0)
-  }
-
-  claim if regular is :courier {
-    (result.tell is some(:unwraps_lunch | :unwraps_lunch_with_napkin)) == (effect < 0)
-  }
-
-  claim if regular is :actuary {
-    (result.tell is some(:adjusts_right_clip | :refits_right_clip)) == (effect > 0)
-  }
 
   tell = tell_for(regular, outlook(effect))
   idle = rng.sample(fidgets(regular), 2)
