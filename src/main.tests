@@ -1,5 +1,7 @@
 import server/scenarios { becomes_true, run_command, start_command }
 
+const readme: [u8] = embed "../README.md"
+
 test "each prompt is shown before the game waits for an answer" with scenarios {
   scenarios.run(main, autostart: false, () => {
     game = start_command("--seed 1")
@@ -51,5 +53,17 @@ test "a seed may be negative, but has to be a number" with scenarios {
 
     refused = run_command("--seed soon")
     expect refused.exit_code == 2 and refused.stdout == "" and refused.stderr.contains("--seed")
+  })
+}
+
+test "the light in README.md plays as it's shown" with scenarios {
+  [before, example, _] = readme.utf8_lossy().split_text("```").list() else panic("one example")
+  expect before.contains("    tmp/main --seed 5\n")
+
+  // The terminal echoes what's typed, which is Enter and then 550.
+  printed = example.trim_prefix("text").replace("light.\n\n", "light.\n").replace("\n550\n", "\n")
+  expect printed.contains("RED LIGHT 1") and printed.contains("The bid of 550")
+  scenarios.run(main, autostart: false, () => {
+    expect run_command("--seed 5", input: "\n550\n").stdout.contains(printed)
   })
 }
