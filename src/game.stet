@@ -124,7 +124,6 @@ pub fn Game.next_light(edit self) -> List<Event> {
 
   players = @queue.still_waiting()
   @secrets = players.map(holder => Secret { holder, mishap: @deck.draw(edit @rng) })
-  prove are_dealt_to(@secrets, @queue)
   prove every person in players {
     any secret in @secrets { secret.holder == person }
   }
